@@ -8,6 +8,7 @@ pub type GapArray<T: Owned> {
   pub readonly gap_start: Size,
   gap_end: Size,
   blanks: Blanks<T>,
+  pub readonly moved: Int = 0,
 } where gap_start < gap_end <= slots.size
 
 // Puts a gap after the items.
@@ -34,10 +35,103 @@ pub fn GapArray.item(self, at: Size) -> edit T {
 
 pub fn GapArray.before_gap(self) -> [T] { @slots[..@gap_start] }
 
+pub fn GapArray.gap(self) -> [T] { @slots[@gap_start..@gap_end] }
+
 pub fn GapArray.after_gap(self) -> [T] { @slots[@gap_end..] }
 
 pub fn GapArray.into_list(take self) -> List<T> {
   var slots = take @slots
   slots.remove_range(@gap_start, @gap_end)
   slots
+}
+
+// Brings the gap to the nearest point of the range, and widens it to cover the range. So the items
+// that are removed never move.
+pub fn GapArray.remove(edit self, start: Size, end: Size) {
+  require start <= end <= @size()
+
+  if @gap_start < start {
+    @move_gap_right(start - @gap_start)
+  } else if @gap_start > end {
+    @move_gap_left(@gap_start - end)
+  }
+
+  new_gap_end = end + @gap_size()
+  if start < @gap_start { @blanks.overwrite(edit @slots[start..@gap_start]) }
+  if @gap_end < new_gap_end { @blanks.overwrite(edit @slots[@gap_end..new_gap_end]) }
+  (@gap_start, @gap_end) = (start, new_gap_end)
+}
+
+pub fn GapArray.put_one_before_gap(edit self, take item: T) {
+  require @gap_size() > 1
+
+  @slots[@gap_start] = item
+  @gap_start += 1
+}
+
+pub fn GapArray.put_before_gap(edit self, take items: List<T>) {
+  require items.size < @gap_size()
+
+  swap_items(edit @slots[@gap_start..@gap_start + items.size], edit items)
+  @gap_start += items.size
+}
+
+// Reallocates the array with a gap of another size, at the same position. That counts as moving
+// every item once, even if the allocator happens to resize the memory where it is.
+pub fn GapArray.resize_gap(edit self, gap_size: Size) {
+  require gap_size > 0
+
+  @moved += @size()
+  after = @slots.split_off(@gap_end)
+  @slots.truncate(@gap_start)
+  @slots.reserve_exact(gap_size + after.size)
+  @slots.append(@blanks.list(gap_size))
+  @gap_end = @slots.size
+  @slots.append(after)
+  @slots.shrink_to_fit()
+}
+
+// Items that all fit in the gap trade places with its blanks. More than that are rotated, which
+// stays fast however small the gap is. Either way the time depends only on `count`.
+fn GapArray.move_gap_right(edit self, count: Size) {
+  require count <= @slots.size - @gap_end
+
+  (start, end) = (@gap_start, @gap_end)
+  if count <= end - start {
+    swap_ends(edit @slots[start..end + count], count)
+  } else {
+    @slots[start..end + count].rotate_left(end - start)
+  }
+
+  (@gap_start, @gap_end) = (start + count, end + count)
+  @moved += count
+}
+
+fn GapArray.move_gap_left(edit self, count: Size) {
+  require count <= @gap_start
+
+  (start, end) = (@gap_start, @gap_end)
+  if count <= end - start {
+    swap_ends(edit @slots[start - count..end], count)
+  } else {
+    @slots[start - count..end].rotate_left(count)
+  }
+
+  (@gap_start, @gap_end) = (start - count, end - count)
+  @moved += count
+}
+
+// Swaps the first `count` slots with the last `count`.
+fn swap_ends<T>(edit slots: [T], count: Size) {
+  require count <= slots.size - count
+
+  slots.edit_split(slots.size - count, (edit front, edit back) => {
+    swap_items(edit front[..count], edit back)
+  })
+}
+
+fn swap_items<T>(edit a: [T], edit b: [T]) {
+  require a.size == b.size
+
+  for i in 0..a.size { swap(edit a[i], edit b[i]) }
 }

@@ -2,7 +2,7 @@
 // stretch of empty slots called the gap.
 //
 // A position is the number of items before it, and a range runs from `start` up to but not
-// including `end`.
+// including `end`. Each edit returns how many items it moved, and one that fails changes nothing.
 
 pub module
 
@@ -44,6 +44,10 @@ pub fn GapBuffer.capacity(self) -> Size { @array.capacity() }
 // The number of items before the gap. An edit here moves nothing, unless it resizes the array.
 pub fn GapBuffer.gap_position(self) -> Size { @array.gap_start }
 
+// How many times an item has been moved, by all of the edits so far. An item moves when the gap
+// passes it, and all of them move when the array is resized.
+pub fn GapBuffer.moved(self) -> Int { @array.moved }
+
 // Returns the item itself and not a copy, so "if edit buffer.get(at) is some(item)" can change it
 // in place, without moving the gap.
 pub fn GapBuffer.get(self, at: Int) -> edit T? {
@@ -66,6 +70,44 @@ pub fn GapBuffer.list<T: Owned + Copy>(self) -> List<T> { @array.before_gap() + 
 
 // Gives up the buffer for its items, without copying them.
 pub fn GapBuffer.into_list(take self) -> List<T> { @array.into_list() }
+
+// Inserts one item, and leaves the gap after it.
+pub fn GapBuffer.insert(edit self, at: Int, take item: T) -> ignorable Int fails OutOfRange {
+  check_range(at, at, @size())
+  moved_before = @moved()
+  @make_room(1)
+  @array.remove(at, at)
+  @array.put_one_before_gap(item)
+  @moved() - moved_before
+}
+
+// Inserts the items, and leaves the gap after them.
+pub fn GapBuffer.insert_all(edit self, at: Int, take items: List<T>) -> ignorable Int
+    fails OutOfRange {
+  @replace(at, at, items)
+}
+
+// Drops the items in the range, and leaves the gap where they were.
+pub fn GapBuffer.delete(edit self, start: Int, end: Int) -> ignorable Int fails OutOfRange {
+  @replace(start, end, [])
+}
+
+// Puts any number of items in place of those in the range, and leaves the gap after them.
+pub fn GapBuffer.replace(edit self, start: Int, end: Int, take items: List<T>) -> ignorable Int
+    fails OutOfRange {
+  check_range(start, end, @size())
+  moved_before = @moved()
+  @make_room(items.size - (end - start))
+  @array.remove(start, end)
+  @array.put_before_gap(items)
+  @moved() - moved_before
+}
+
+fn GapBuffer.make_room(edit self, growth: Int) {
+  if sizing.grown_gap(@size(), @array.gap_size(), growth) is some(gap_size) {
+    @array.resize_gap(gap_size)
+  }
+}
 
 fn check_range(start: Int, end: Int, size: Size) fails OutOfRange {
   if not (0 <= start <= end <= size) { fail OutOfRange { start, end, size } }

@@ -26,6 +26,52 @@ unique type Ticket { number: Int }
 fn no_ticket() -> Ticket { Ticket { number: 0 } }
 
 test "it holds items that can't be copied" {
-  buffer = GapBuffer.new_by([Ticket { number: 7 }], no_ticket)
-  expect buffer.into_list().map(ticket => ticket.number) == [7]
+  var buffer = GapBuffer.new_by([Ticket { number: 7 }, Ticket { number: 8 }], no_ticket)
+  buffer.insert_all(1, List.filled_by(20, _ => Ticket { number: 1 }))
+  buffer.delete(2, 22)
+  expect buffer.array.gap().all(ticket => ticket.number == 0)
+  expect buffer.into_list().map(ticket => ticket.number) == [7, 1]
+}
+
+test "an edit moves only the items between it and the gap" {
+  var buffer = buffer_of("hello world")
+  expect buffer.insert(5, ',') == 6
+  expect buffer.insert_all(6, " big") == 0
+  expect buffer.replace(0, 1, "J") == 9
+  expect buffer.delete(6, 10) == 5
+  expect buffer.slices(0, 12) == ("Jello,".bytes, " world".bytes)
+  expect buffer.moved() == 20
+}
+
+test "deleting a range that touches the gap moves nothing" {
+  var buffer = buffer_of("abcdef")
+  buffer.insert(3, '-')
+  (start, end) = each((0, 4), (4, 7), (1, 6))
+  expect buffer.delete(start, end) == 0 and buffer.gap_position() == start
+}
+
+test "an edit that's out of range changes nothing" {
+  var buffer = buffer_of("cat")
+  (start, end) = each((-1, 2), (2, 1), (0, 4), (Int.min_value(), Int.max_value()))
+  expect buffer.replace(start, end, "dog") fails OutOfRange { start, end, size: 3 }
+  expect buffer.delete(start, end) fails OutOfRange { start, end, size: 3 }
+  expect buffer.insert(4, 's') fails OutOfRange { start: 4, end: 4, size: 3 }
+  expect buffer.insert_all(-1, "s") fails OutOfRange { start: -1, end: -1, size: 3 }
+  expect buffer == buffer_of("cat")
+}
+
+test "typing for a long time moves each item only a few times" {
+  var buffer = buffer_of("()")
+  for typed in 0..20_000 { buffer.insert(1 + typed, 'x') }
+  expect buffer.list() == "({"x".repeat(20_000)})".bytes
+  expect buffer.moved() <= 3 * 20_000
+}
+
+test "deleted items are dropped, and not left in the gap" {
+  var buffer = GapBuffer<Text>.new(["a", "b", "c", "d"], blank: "")
+  buffer.insert(2, "x")
+  buffer.delete(1, 4)
+  (before, after) = buffer.slices(0, 2)
+  expect before == ["a"] and after == ["d"]
+  expect buffer.array.gap().all(slot => slot == "")
 }
