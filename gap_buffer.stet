@@ -100,6 +100,7 @@ pub fn GapBuffer.replace(edit self, start: Int, end: Int, take items: List<T>) -
   @make_room(items.size - (end - start))
   @array.remove(start, end)
   @array.put_before_gap(items)
+  @release_room()
   @moved() - moved_before
 }
 
@@ -107,6 +108,10 @@ fn GapBuffer.make_room(edit self, growth: Int) {
   if sizing.grown_gap(@size(), @array.gap_size(), growth) is some(gap_size) {
     @array.resize_gap(gap_size)
   }
+}
+
+fn GapBuffer.release_room(edit self) {
+  if sizing.shrunk_gap(@size(), @array.gap_size()) is some(gap_size) { @array.resize_gap(gap_size) }
 }
 
 fn check_range(start: Int, end: Int, size: Size) fails OutOfRange {

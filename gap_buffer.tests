@@ -67,6 +67,38 @@ test "typing for a long time moves each item only a few times" {
   expect buffer.moved() <= 3 * 20_000
 }
 
+test "a resize counts each item once" {
+  var buffer = buffer_of("ab")
+  expect buffer.insert_all(2, "x".repeat(98).into_bytes()) == 2 and buffer.capacity() == 166
+  expect buffer.delete(10, 100) == 10 and buffer.capacity() == 31
+}
+
+test "deleting everything gives the memory back, and moves each item only a few times" {
+  var buffer = buffer_of("x".repeat(20_000))
+  for at in reverse 0..20_000 { buffer.delete(at, at + 1) }
+  expect buffer.capacity() <= 32 and buffer.moved() <= 20_000
+}
+
+test "adding and removing the same item resizes at most once, at any size" {
+  var growing = buffer_of(""), shrinking = buffer_of("x".repeat(300))
+  for size in 0..300 {
+    expect resizes_from_wavering(growing) <= 1 and resizes_from_wavering(shrinking) <= 1
+    growing.insert(size, 'x')
+    shrinking.delete(0, 1)
+  }
+}
+
+fn resizes_from_wavering(take buffer: GapBuffer<u8>) -> Int {
+  var resizes = 0
+  for step in 0..8 {
+    capacity = buffer.capacity()
+    if step % 2 == 0 { buffer.insert(0, 'y') } else { buffer.delete(0, 1) }
+    resizes += Int(buffer.capacity() != capacity)
+  }
+
+  resizes
+}
+
 test "deleted items are dropped, and not left in the gap" {
   var buffer = GapBuffer<Text>.new(["a", "b", "c", "d"], blank: "")
   buffer.insert(2, "x")

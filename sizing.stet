@@ -11,3 +11,9 @@ pub fn fresh_gap(size: Size) -> Size { size / 2 + least_gap }
 pub fn grown_gap(size: Size, gap_size: Size, growth: Int) -> Size? {
   if growth < gap_size { none } else { growth + fresh_gap(size + growth) }
 }
+
+// The size to cut the gap to, or none if it isn't too large. An array only shrinks once it could be
+// halved, so edits that go back and forth over a threshold don't keep resizing it.
+pub fn shrunk_gap(size: Size, gap_size: Size) -> Size? {
+  if size + gap_size > 2 * (size + fresh_gap(size)) { fresh_gap(size) } else { none }
+}

@@ -50,6 +50,7 @@ test "single edits agree with a plain list, and count the items that moved" (ste
     total += moved
     expect buffer.list() == model and buffer.size() == model.size
     expect buffer.gap_position() == start + added and buffer.moved() == total
+    expect buffer.capacity() <= 3 * model.size + 32
     if buffer.capacity() == old_capacity {
       new_slots = slots_of(buffer)
       expect moved
