@@ -7,17 +7,15 @@
 pub module
 
 import ./blanks { Blanks }
+import ./edits { Span, check_range, ordered_spans }
 import ./gap_array { GapArray }
 import ./sizing
 
 pub type GapBuffer<T: Owned> { array: GapArray<T> }
 
-// A range that's backward, or that doesn't lie within the buffer's `size` items.
-pub data OutOfRange { start: Int, end: Int, size: Size }
-
-OutOfRange is Shown {
-  fn text(self) -> Text { "{@start}..{@end} isn't a range within 0..{@size}" }
-}
+pub type Edit<T: Owned> = edits.Edit<T>
+pub type OutOfRange = edits.OutOfRange
+pub type Overlap = edits.Overlap
 
 // Makes a buffer of the items, with the gap after them. The gap is filled with copies of `blank`,
 // which can't be read back, so choose a cheap value such as 0 or "".
@@ -104,6 +102,44 @@ pub fn GapBuffer.replace(edit self, start: Int, end: Int, take items: List<T>) -
   @moved() - moved_before
 }
 
+// Makes all of a batch's edits in one sweep. They may be listed in any order, and their positions
+// all refer to the list as it is now. Inserts at one position keep their order in the batch, and go
+// before the items of a replacement that starts there.
+pub fn GapBuffer.apply(edit self, take batch: List<Edit<T>>) -> ignorable Int
+    fails OutOfRange | Overlap {
+  spans = ordered_spans(batch, @size())
+  moved_before = @moved()
+  @make_room(peak_growth(spans))
+  sweep_forward(edit @array, spans, edit batch)
+  @release_room()
+  @moved() - moved_before
+}
+
+// Fails as `apply` would. A refused batch is dropped, so ask first if its items can't be copied.
+pub fn GapBuffer.check(self, batch: [Edit<T>]) fails OutOfRange | Overlap {
+  _ = ordered_spans(batch, @size())
+}
+
+// The most that the list has grown by at any point of the sweep.
+fn peak_growth(spans: [Span]) -> Int {
+  var growth = 0, peak = 0
+  for span in spans {
+    growth += span.growth()
+    peak = max(peak, growth)
+  }
+
+  peak
+}
+
+fn sweep_forward<T: Owned>(edit array: GapArray<T>, spans: [Span], edit batch: [Edit<T>]) {
+  var shift = 0  // How far the edits so far have pushed the later positions.
+  for span in spans {
+    array.remove(span.start + shift, span.end + shift)
+    array.put_before_gap(batch[span.index].take_items())
+    shift += span.growth()
+  }
+}
+
 fn GapBuffer.make_room(edit self, growth: Int) {
   if sizing.grown_gap(@size(), @array.gap_size(), growth) is some(gap_size) {
     @array.resize_gap(gap_size)
@@ -112,8 +148,4 @@ fn GapBuffer.make_room(edit self, growth: Int) {
 
 fn GapBuffer.release_room(edit self) {
   if sizing.shrunk_gap(@size(), @array.gap_size()) is some(gap_size) { @array.resize_gap(gap_size) }
-}
-
-fn check_range(start: Int, end: Int, size: Size) fails OutOfRange {
-  if not (0 <= start <= end <= size) { fail OutOfRange { start, end, size } }
 }

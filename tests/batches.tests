@@ -1,0 +1,136 @@
+// Compares batches with their edits made one at a time on a plain list, from last to first.
+
+import gap_buffer { Edit, GapBuffer, OutOfRange, Overlap }
+
+fn buffer_of(text: Str) -> GapBuffer<u8> { GapBuffer<u8>.new(copy text.bytes, blank: '_') }
+
+fn after_batch(text: Str, take batch: List<Edit<u8>>) -> Text {
+  var buffer = buffer_of(text)
+  buffer.apply(batch)
+  buffer.into_list().into_text_lossy()
+}
+
+test "positions refer to the list before the batch, in whatever order they're listed" {
+  expect after_batch("abcdef", [:insert(0, "<<"), :delete(1, 3), :replace(4, 5, "EE")]) == "<<adEEf"
+  expect after_batch("abcdef", [:replace(4, 5, "EE"), :insert(0, "<<"), :delete(1, 3)]) == "<<adEEf"
+}
+
+test "edits may touch, and inserts at one position keep their order" {
+  expect after_batch("abcd", [:replace(2, 4, "Y"), :replace(0, 2, "X")]) == "XY"
+  expect after_batch("ab", [:insert(1, "1"), :insert(0, "0"), :insert(1, "2")]) == "0a12b"
+  expect after_batch("abc", [:insert(2, ")"), :replace(1, 2, "B"), :insert(1, "(")]) == "a(B)c"
+}
+
+test "an empty batch changes nothing" {
+  var buffer = buffer_of("abc")
+  buffer.apply([])
+  expect buffer.list() == "abc".bytes and buffer.gap_position() == 3 and buffer.moved() == 0
+}
+
+test "overlapping edits are refused, and named" {
+  expect after_batch("abcd", [:delete(1, 3), :delete(1, 3)]) fails Overlap { first: 0, second: 1 }
+  expect after_batch("abcd", [:insert(2, "x"), :insert(0, "y"), :delete(1, 3)]) fails Overlap {
+    first: 0,
+    second: 2,
+  }
+}
+
+expect "{Overlap { first: 0, second: 2 }}" == "edits 0 and 2 of the batch overlap"
+
+test "a batch with a range that's backward or out of bounds is refused" {
+  (start, end) = each((-1, 2), (2, 1), (0, 4), (Int.min_value(), Int.max_value()))
+  expect after_batch("cat", [:insert(0, "the "), :delete(start, end)]) fails OutOfRange {
+    start,
+    end,
+    size: 3,
+  }
+}
+
+// The model's edit, which every kind is a case of.
+data Change { start: Int, end: Int, items: List<Text> }
+
+fn Change.as_edit(self) -> Edit<Text> {
+  if @start == @end { return :insert(@start, @items) }
+  if @items.is_empty() { :delete(@start, @end) } else { :replace(@start, @end, @items) }
+}
+
+fn overlap(a: Change, b: Change) -> Bool { a.start < b.end and b.start < a.end }
+
+fn last_to_first(take items: List<Text>, changes: [Change]) -> List<Text> {
+  for change in reverse changes.sorted_by(change => (change.start, change.end)) {
+    items.replace_range(change.start, change.end, change.items)
+  }
+
+  items
+}
+
+fn named(prefix: Str, count: Int) -> List<Text> { List.filled_by(count, i => "{prefix}{i}") }
+
+fn check_batch(edit buffer: GapBuffer<Text>, changes: [Change]) {
+  before = copy buffer
+  batch = changes.map(change => change.as_edit())
+  var clashes = List<Overlap>()
+  for second in 0..changes.size {
+    for first in 0..second {
+      if overlap(changes[first], changes[second]) { clashes.push(Overlap { first, second }) }
+    }
+  }
+
+  if clashes.is_empty() {
+    expect buffer.check(batch) succeeds
+    buffer.apply(batch)
+    expect buffer.list() == last_to_first(before.list(), changes)
+    expect buffer.capacity() <= 3 * buffer.size() + 32
+  } else {
+    expect buffer.check(batch) fails Overlap { .. }
+    _ = buffer.apply(batch) catch Overlap(clash) {
+      expect clashes.has(clash) and buffer == before
+      return
+    }
+
+    panic("overlapping edits were accepted")
+  }
+}
+
+test "every batch of three edits to a list of three, wherever the gap is" {
+  var changes = List<Change>()
+  for end in 0..=3 {
+    for start in 0..=end {
+      for added in [0, 2] {
+        changes.push(Change { start, end, items: named("{changes.size}.", added) })
+      }
+    }
+  }
+
+  var start = GapBuffer.new(named("old", 3), blank: "")
+  start.insert_all(each(0..=3), [])
+  for a in changes {
+    for b in changes {
+      for c in changes {
+        var buffer = copy start
+        check_batch(edit buffer, [a, b, c])
+      }
+    }
+  }
+}
+
+type Count = Int where 0 <= it <= 40
+data Draft { at: u8, removed: Count, added: Count }
+
+test "runs of batches agree with a plain list" (size: u8, batches: List<List<Draft>>) {
+  var buffer = GapBuffer.new(named("old", size), blank: "")
+  for round, drafts in batches {
+    var changes = List<Change>(), apart = List<Change>()
+    for index, draft in drafts {
+      start = Int(draft.at) % (buffer.size() + 1)
+      end = min(start + draft.removed, buffer.size())
+      change = Change { start, end, items: named("{round}.{index}.", draft.added) }
+      changes.push(change)
+      if not apart.any(other => overlap(change, other)) { apart.push(change) }
+    }
+
+    // Long batches nearly always overlap, so what's left without the overlaps is tried too.
+    if apart.size < changes.size { check_batch(edit buffer, changes) }
+    check_batch(edit buffer, apart)
+  }
+}
