@@ -76,6 +76,13 @@ pub fn GapArray.put_before_gap(edit self, take items: List<T>) {
   @gap_start += items.size
 }
 
+pub fn GapArray.put_after_gap(edit self, take items: List<T>) {
+  require items.size < @gap_size()
+
+  swap_items(edit @slots[@gap_end - items.size..@gap_end], edit items)
+  @gap_end -= items.size
+}
+
 // Reallocates the array with a gap of another size, at the same position. That counts as moving
 // every item once, even if the allocator happens to resize the memory where it is.
 pub fn GapArray.resize_gap(edit self, gap_size: Size) {

@@ -9,6 +9,7 @@ pub module
 import ./blanks { Blanks }
 import ./edits { Span, check_range, ordered_spans }
 import ./gap_array { GapArray }
+import ./planning { Layout, Plan, cheaper_plan }
 import ./sizing
 
 pub type GapBuffer<T: Owned> { array: GapArray<T> }
@@ -16,6 +17,10 @@ pub type GapBuffer<T: Owned> { array: GapArray<T> }
 pub type Edit<T: Owned> = edits.Edit<T>
 pub type OutOfRange = edits.OutOfRange
 pub type Overlap = edits.Overlap
+pub type Direction = planning.Direction
+
+// Which way a batch was swept, and how many items that moved.
+pub data Sweep { direction: Direction, moved: Int }
 
 // Makes a buffer of the items, with the gap after them. The gap is filled with copies of `blank`,
 // which can't be read back, so choose a cheap value such as 0 or "".
@@ -105,14 +110,16 @@ pub fn GapBuffer.replace(edit self, start: Int, end: Int, take items: List<T>) -
 // Makes all of a batch's edits in one sweep. They may be listed in any order, and their positions
 // all refer to the list as it is now. Inserts at one position keep their order in the batch, and go
 // before the items of a replacement that starts there.
-pub fn GapBuffer.apply(edit self, take batch: List<Edit<T>>) -> ignorable Int
+//
+// The sweep starts from whichever end moves fewer items, and leaves the gap after the new items of
+// the edit that it ends at.
+pub fn GapBuffer.apply(edit self, take batch: List<Edit<T>>) -> ignorable Sweep
     fails OutOfRange | Overlap {
   spans = ordered_spans(batch, @size())
-  moved_before = @moved()
-  @make_room(peak_growth(spans))
-  sweep_forward(edit @array, spans, edit batch)
-  @release_room()
-  @moved() - moved_before
+  if spans.is_empty() { return Sweep { direction: :forward, moved: 0 } }
+
+  plan = cheaper_plan(@layout(), spans)
+  Sweep { direction: plan.direction, moved: @sweep(plan, spans, edit batch) }
 }
 
 // Fails as `apply` would. A refused batch is dropped, so ask first if its items can't be copied.
@@ -120,15 +127,20 @@ pub fn GapBuffer.check(self, batch: [Edit<T>]) fails OutOfRange | Overlap {
   _ = ordered_spans(batch, @size())
 }
 
-// The most that the list has grown by at any point of the sweep.
-fn peak_growth(spans: [Span]) -> Int {
-  var growth = 0, peak = 0
-  for span in spans {
-    growth += span.growth()
-    peak = max(peak, growth)
+fn GapBuffer.layout(self) -> Layout {
+  Layout { size: @size(), gap_position: @gap_position(), gap_size: @array.gap_size() }
+}
+
+fn GapBuffer.sweep(edit self, plan: Plan, spans: [Span], edit batch: [Edit<T>]) -> Int {
+  moved_before = @moved()
+  @make_room(plan.peak_growth)
+  match plan.direction {
+    :forward => sweep_forward(edit @array, spans, edit batch)
+    :backward => sweep_backward(edit @array, spans, edit batch)
   }
 
-  peak
+  @release_room()
+  @moved() - moved_before
 }
 
 fn sweep_forward<T: Owned>(edit array: GapArray<T>, spans: [Span], edit batch: [Edit<T>]) {
@@ -137,6 +149,16 @@ fn sweep_forward<T: Owned>(edit array: GapArray<T>, spans: [Span], edit batch: [
     array.remove(span.start + shift, span.end + shift)
     array.put_before_gap(batch[span.index].take_items())
     shift += span.growth()
+  }
+}
+
+// New items go behind the gap, so that it never has to pass them. The leftmost edit's go before it,
+// where a single edit would have left them.
+fn sweep_backward<T: Owned>(edit array: GapArray<T>, spans: [Span], edit batch: [Edit<T>]) {
+  for i, span in reverse spans {
+    array.remove(span.start, span.end)
+    items = batch[span.index].take_items()
+    if i > 0 { array.put_after_gap(items) } else { array.put_before_gap(items) }
   }
 }
 

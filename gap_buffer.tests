@@ -1,3 +1,5 @@
+import ./planning { plan_for }
+
 fn buffer_of(text: Str) -> GapBuffer<u8> { GapBuffer<u8>.new(copy text.bytes, blank: '_') }
 
 test "a new buffer holds its items, with the gap after them" (items: List<Text>) {
@@ -28,9 +30,9 @@ fn no_ticket() -> Ticket { Ticket { number: 0 } }
 test "it holds items that can't be copied" {
   var buffer = GapBuffer.new_by([Ticket { number: 7 }, Ticket { number: 8 }], no_ticket)
   buffer.insert_all(1, List.filled_by(20, _ => Ticket { number: 1 }))
-  buffer.delete(2, 22)
+  buffer.apply([:delete(2, 21), :replace(21, 22, [Ticket { number: 9 }])])
   expect buffer.array.gap().all(ticket => ticket.number == 0)
-  expect buffer.into_list().map(ticket => ticket.number) == [7, 1]
+  expect buffer.into_list().map(ticket => ticket.number) == [7, 1, 9]
 }
 
 test "an edit moves only the items between it and the gap" {
@@ -106,4 +108,45 @@ test "deleted items are dropped, and not left in the gap" {
   (before, after) = buffer.slices(0, 2)
   expect before == ["a"] and after == ["d"]
   expect buffer.array.gap().all(slot => slot == "")
+}
+
+// Each edit comes `kept` items after the one before it.
+data Draft { kept: u8, removed: u8, added: u8 }
+
+test "a batch moves no more than the opposite sweep really would, counting resizes" (
+  first: Draft,
+  others: List<Draft>,
+  gap: u16,
+  slack: u8,
+) {
+  var batch = List<Edit<Int>>(), size = 0
+  for draft in [first] + others {
+    start = size + draft.kept
+    size = start + draft.removed
+    batch.push(:replace(start, size, List.filled_by(draft.added, i => -start - i)))
+  }
+
+  // Deleting some extra items leaves the gap at any position, and varies its size.
+  var buffer = GapBuffer.new(List.filled_by(size + slack, i => i), blank: 0)
+  at = Int(gap) % (size + 1)
+  buffer.delete(at, at + slack)
+
+  (forward, forward_items) = forced_sweep(buffer, batch, :forward)
+  (backward, backward_items) = forced_sweep(buffer, batch, :backward)
+  sweep = buffer.apply(batch)
+  expect sweep.moved == min(forward, backward)
+  expect (sweep.direction == :forward) == (forward <= backward)
+  expect buffer.list() == forward_items and buffer.list() == backward_items
+}
+
+fn forced_sweep(
+  take buffer: GapBuffer<Int>,
+  take batch: List<Edit<Int>>,
+  direction: Direction,
+) -> (Int, List<Int>) {
+  spans = ordered_spans(batch, buffer.size())
+  plan = plan_for(direction, buffer.layout(), spans)
+  moved = buffer.sweep(plan, spans, edit batch)
+  expect moved == plan.cost
+  (moved, buffer.into_list())
 }

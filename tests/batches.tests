@@ -1,6 +1,6 @@
 // Compares batches with their edits made one at a time on a plain list, from last to first.
 
-import gap_buffer { Edit, GapBuffer, OutOfRange, Overlap }
+import gap_buffer { Direction, Edit, GapBuffer, OutOfRange, Overlap, Sweep }
 
 fn buffer_of(text: Str) -> GapBuffer<u8> { GapBuffer<u8>.new(copy text.bytes, blank: '_') }
 
@@ -23,7 +23,7 @@ test "edits may touch, and inserts at one position keep their order" {
 
 test "an empty batch changes nothing" {
   var buffer = buffer_of("abc")
-  buffer.apply([])
+  expect buffer.apply([]) == Sweep { direction: :forward, moved: 0 }
   expect buffer.list() == "abc".bytes and buffer.gap_position() == 3 and buffer.moved() == 0
 }
 
@@ -46,6 +46,27 @@ test "a batch with a range that's backward or out of bounds is refused" {
   }
 }
 
+test "the sweep starts from the end that's nearer the gap, and a tie goes forward" {
+  (gap, direction, moved, parked) = each(
+    (0, Direction.forward, 7, 9),
+    (5, Direction.forward, 7, 9),
+    (6, Direction.backward, 7, 3),
+    (10, Direction.backward, 6, 3),
+  )
+
+  var buffer = buffer_of("0123456789")
+  buffer.insert_all(gap, [])
+  expect buffer.apply([:replace(2, 3, "a"), :replace(8, 9, "b")]) == Sweep { direction, moved }
+  expect buffer.list() == "01a34567b9".bytes and buffer.gap_position() == parked
+}
+
+test "the sweep starts from the far end if that saves growing the array" {
+  var buffer = buffer_of("x".repeat(100))
+  buffer.insert_all(0, [])
+  sweep = buffer.apply([:insert(0, "y".repeat(80).into_bytes()), :delete(20, 100)])
+  expect sweep == Sweep { direction: :backward, moved: 40 } and buffer.capacity() == 166
+}
+
 // The model's edit, which every kind is a case of.
 data Change { start: Int, end: Int, items: List<Text> }
 
@@ -64,6 +85,30 @@ fn last_to_first(take items: List<Text>, changes: [Change]) -> List<Text> {
   items
 }
 
+// Sweeps a gap over the old positions one item at a time. Returns how many items it passed, and
+// where it ends up in the new list.
+fn walk(buffer: GapBuffer<Text>, changes: [Change], direction: Direction) -> (Int, Int) {
+  var route = changes.sorted_by(change => (change.start, change.end))
+  if direction == :backward { route.reverse() }
+  var gap: Int = buffer.gap_position(), passed = 0
+  for change in route {
+    while gap < change.start or gap > change.end {
+      gap += if gap < change.start { 1 } else { -1 }
+      passed += 1
+    }
+
+    gap = if direction == :forward { change.end } else { change.start }
+  }
+
+  final = route[route.size - 1]
+  growth = changes.sum(change => change.items.size - (change.end - change.start))
+  (passed, if direction == :forward { final.end + growth } else { final.start + final.items.size })
+}
+
+fn fits_either_way(buffer: GapBuffer<Text>, changes: [Change]) -> Bool {
+  buffer.size() + changes.sum(change => change.items.size) < buffer.capacity()
+}
+
 fn named(prefix: Str, count: Int) -> List<Text> { List.filled_by(count, i => "{prefix}{i}") }
 
 fn check_batch(edit buffer: GapBuffer<Text>, changes: [Change]) {
@@ -78,7 +123,15 @@ fn check_batch(edit buffer: GapBuffer<Text>, changes: [Change]) {
 
   if clashes.is_empty() {
     expect buffer.check(batch) succeeds
-    buffer.apply(batch)
+    sweep = buffer.apply(batch)
+    expect buffer.moved() == before.moved() + sweep.moved
+    if buffer.capacity() == before.capacity() and not changes.is_empty() {
+      (forward, backward) = (walk(before, changes, :forward), walk(before, changes, :backward))
+      (moved, gap) = if sweep.direction == :forward { forward } else { backward }
+      expect sweep.moved == moved and buffer.gap_position() == gap
+      if fits_either_way(before, changes) { expect moved == min(forward.0, backward.0) }
+    }
+
     expect buffer.list() == last_to_first(before.list(), changes)
     expect buffer.capacity() <= 3 * buffer.size() + 32
   } else {
