@@ -13,6 +13,8 @@ pub fn Blanks.made_by(take make_blank: fn() -> T) -> Blanks<T> {
 }
 
 pub fn Blanks.list(self, count: Size) -> List<T> {
+  claim result.size == count
+
   blanks = @make(count)
   if blanks.size != count { panic("made the wrong number of blanks") }
   blanks

@@ -11,9 +11,14 @@ pub type GapArray<T: Owned> {
   pub readonly moved: Int = 0,
 } where gap_start < gap_end <= slots.size
 
+// The items in order, which is what the claims are about.
+pub spec fn GapArray.items(self) -> [T] { @slots[..@gap_start] + @slots[@gap_end..] }
+
 // Puts a gap after the items.
 pub fn GapArray.new(take items: List<T>, gap_size: Size, take blanks: Blanks<T>) -> GapArray<T> {
   require gap_size > 0
+  claim identical(result.items(), old items)
+  claim result.gap_start == old items.size and result.gap_size() == gap_size and result.moved == 0
 
   gap_start = items.size
   items.reserve_exact(gap_size)
@@ -40,6 +45,8 @@ pub fn GapArray.gap(self) -> [T] { @slots[@gap_start..@gap_end] }
 pub fn GapArray.after_gap(self) -> [T] { @slots[@gap_end..] }
 
 pub fn GapArray.into_list(take self) -> List<T> {
+  claim identical(result, (old self).items())
+
   var slots = take @slots
   slots.remove_range(@gap_start, @gap_end)
   slots
@@ -49,6 +56,10 @@ pub fn GapArray.into_list(take self) -> List<T> {
 // that are removed never move.
 pub fn GapArray.remove(edit self, start: Size, end: Size) {
   require start <= end <= @size()
+  claim identical(@items(), (old self).items()[..start] + (old self).items()[end..])
+  claim @gap_start == start and @gap_size() == old @gap_size() + (end - start)
+  claim @capacity() == old @capacity()
+  claim @moved == old @moved + max(0, max(start - old @gap_start, old @gap_start - end))
 
   if @gap_start < start {
     @move_gap_right(start - @gap_start)
@@ -64,6 +75,7 @@ pub fn GapArray.remove(edit self, start: Size, end: Size) {
 
 pub fn GapArray.put_one_before_gap(edit self, take item: T) {
   require @gap_size() > 1
+  claim @is_filled_from(old self, [old item]) and @gap_start == old @gap_start + 1
 
   @slots[@gap_start] = item
   @gap_start += 1
@@ -71,6 +83,7 @@ pub fn GapArray.put_one_before_gap(edit self, take item: T) {
 
 pub fn GapArray.put_before_gap(edit self, take items: List<T>) {
   require items.size < @gap_size()
+  claim @is_filled_from(old self, old items) and @gap_start == old @gap_start + old items.size
 
   swap_items(edit @slots[@gap_start..@gap_start + items.size], edit items)
   @gap_start += items.size
@@ -78,15 +91,28 @@ pub fn GapArray.put_before_gap(edit self, take items: List<T>) {
 
 pub fn GapArray.put_after_gap(edit self, take items: List<T>) {
   require items.size < @gap_size()
+  claim @is_filled_from(old self, old items) and @gap_start == old @gap_start
 
   swap_items(edit @slots[@gap_end - items.size..@gap_end], edit items)
   @gap_end -= items.size
+}
+
+// The new items went in at the gap, and nothing moved.
+pub spec fn GapArray.is_filled_from(self, before: GapArray<T>, added: [T]) -> Bool {
+  identical(
+    @items(),
+    before.items()[..before.gap_start] + added + before.items()[before.gap_start..],
+  )
+    and @slots.size == before.slots.size
+    and @moved == before.moved
 }
 
 // Reallocates the array with a gap of another size, at the same position. That counts as moving
 // every item once, even if the allocator happens to resize the memory where it is.
 pub fn GapArray.resize_gap(edit self, gap_size: Size) {
   require gap_size > 0
+  claim identical(@items(), (old self).items()) and @gap_start == old @gap_start
+  claim @gap_size() == gap_size and @moved == old @moved + @size()
 
   @moved += @size()
   after = @slots.split_off(@gap_end)
@@ -102,6 +128,8 @@ pub fn GapArray.resize_gap(edit self, gap_size: Size) {
 // stays fast however small the gap is. Either way the time depends only on `count`.
 fn GapArray.move_gap_right(edit self, count: Size) {
   require count <= @slots.size - @gap_end
+  claim identical(@items(), (old self).items()) and @slots.size == old @slots.size
+  claim @gap_start == old @gap_start + count and @moved == old @moved + count
 
   (start, end) = (@gap_start, @gap_end)
   if count <= end - start {
@@ -116,6 +144,8 @@ fn GapArray.move_gap_right(edit self, count: Size) {
 
 fn GapArray.move_gap_left(edit self, count: Size) {
   require count <= @gap_start
+  claim identical(@items(), (old self).items()) and @slots.size == old @slots.size
+  claim @gap_start == old @gap_start - count and @moved == old @moved + count
 
   (start, end) = (@gap_start, @gap_end)
   if count <= end - start {
@@ -131,6 +161,8 @@ fn GapArray.move_gap_left(edit self, count: Size) {
 // Swaps the first `count` slots with the last `count`.
 fn swap_ends<T>(edit slots: [T], count: Size) {
   require count <= slots.size - count
+  claim identical(slots[..count], (old slots)[slots.size - count..])
+  claim identical(slots[slots.size - count..], (old slots)[..count])
 
   slots.edit_split(slots.size - count, (edit front, edit back) => {
     swap_items(edit front[..count], edit back)
@@ -139,6 +171,7 @@ fn swap_ends<T>(edit slots: [T], count: Size) {
 
 fn swap_items<T>(edit a: [T], edit b: [T]) {
   require a.size == b.size
+  claim identical(a, old b) and identical(b, old a)
 
   for i in 0..a.size { swap(edit a[i], edit b[i]) }
 }

@@ -22,6 +22,9 @@ pub type Direction = planning.Direction
 // Which way a batch was swept, and how many items that moved.
 pub data Sweep { direction: Direction, moved: Int }
 
+// The items in order, for use in claims.
+pub spec fn GapBuffer.items(self) -> [T] { @array.items() }
+
 // Makes a buffer of the items, with the gap after them. The gap is filled with copies of `blank`,
 // which can't be read back, so choose a cheap value such as 0 or "".
 pub fn GapBuffer.new<T: Owned + Copy + Equal>(take items: List<T>, blank: T) -> GapBuffer<T> {
@@ -35,11 +38,17 @@ pub fn GapBuffer.new_by(take items: List<T>, take make_blank: fn() -> T) -> GapB
 }
 
 fn with_blanks<T: Owned>(take items: List<T>, take blanks: Blanks<T>) -> GapBuffer<T> {
+  claim identical(result.items(), old items) and result.moved() == 0
+
   gap_size = sizing.fresh_gap(items.size)
   GapBuffer { array: GapArray.new(items, gap_size, blanks) }
 }
 
-pub fn GapBuffer.size(self) -> Size { @array.size() }
+pub fn GapBuffer.size(self) -> Size {
+  claim result == @items().size
+
+  @array.size()
+}
 
 // The number of slots in the array, including the gap.
 pub fn GapBuffer.capacity(self) -> Size { @array.capacity() }
@@ -57,9 +66,18 @@ pub fn GapBuffer.get(self, at: Int) -> edit T? {
   if 0 <= at < @size() { @array.item(at) } else { none }
 }
 
+// A place function can't have claims of its own.
+pub proof fn get_finds_each_item<T: Owned>(buffer: GapBuffer<T>, at: Int) {
+  claim (buffer.get(at) is not none) == (0 <= at < buffer.items().size)
+  claim if buffer.get(at) is some(item) { identical(item, buffer.items()[at]) }
+}
+
 // Returns the range's items that are before the gap, and those that are after it. Either slice may
 // be empty. Nothing is copied.
 pub fn GapBuffer.slices(self, start: Int, end: Int) -> ([T], [T]) fails OutOfRange {
+  claim succeeds == (0 <= start <= end <= @size())
+  claim if succeeds { identical(result.0 + result.1, @items()[start..end]) }
+
   check_range(start, end, @size())
   gap = @gap_position()
   (
@@ -69,13 +87,28 @@ pub fn GapBuffer.slices(self, start: Int, end: Int) -> ([T], [T]) fails OutOfRan
 }
 
 // Copies all of the items.
-pub fn GapBuffer.list<T: Owned + Copy>(self) -> List<T> { @array.before_gap() + @array.after_gap() }
+pub fn GapBuffer.list<T: Owned + Copy>(self) -> List<T> {
+  claim identical(result, @items())
+
+  @array.before_gap() + @array.after_gap()
+}
 
 // Gives up the buffer for its items, without copying them.
-pub fn GapBuffer.into_list(take self) -> List<T> { @array.into_list() }
+pub fn GapBuffer.into_list(take self) -> List<T> {
+  claim identical(result, (old self).items())
+
+  @array.into_list()
+}
 
 // Inserts one item, and leaves the gap after it.
 pub fn GapBuffer.insert(edit self, at: Int, take item: T) -> ignorable Int fails OutOfRange {
+  claim succeeds == (0 <= at <= old @size())
+  claim if succeeds {
+    @is_edit_of(old self, at, at, [old item], result)
+  } else {
+    identical(self, old self)
+  }
+
   check_range(at, at, @size())
   moved_before = @moved()
   @make_room(1)
@@ -87,17 +120,38 @@ pub fn GapBuffer.insert(edit self, at: Int, take item: T) -> ignorable Int fails
 // Inserts the items, and leaves the gap after them.
 pub fn GapBuffer.insert_all(edit self, at: Int, take items: List<T>) -> ignorable Int
     fails OutOfRange {
+  claim succeeds == (0 <= at <= old @size())
+  claim if succeeds {
+    @is_edit_of(old self, at, at, old items, result)
+  } else {
+    identical(self, old self)
+  }
+
   @replace(at, at, items)
 }
 
 // Drops the items in the range, and leaves the gap where they were.
 pub fn GapBuffer.delete(edit self, start: Int, end: Int) -> ignorable Int fails OutOfRange {
+  claim succeeds == (0 <= start <= end <= old @size())
+  claim if succeeds {
+    @is_edit_of(old self, start, end, [], result)
+  } else {
+    identical(self, old self)
+  }
+
   @replace(start, end, [])
 }
 
 // Puts any number of items in place of those in the range, and leaves the gap after them.
 pub fn GapBuffer.replace(edit self, start: Int, end: Int, take items: List<T>) -> ignorable Int
     fails OutOfRange {
+  claim succeeds == (0 <= start <= end <= old @size())
+  claim if succeeds {
+    @is_edit_of(old self, start, end, old items, result)
+  } else {
+    identical(self, old self)
+  }
+
   check_range(start, end, @size())
   moved_before = @moved()
   @make_room(items.size - (end - start))
@@ -105,6 +159,24 @@ pub fn GapBuffer.replace(edit self, start: Int, end: Int, take items: List<T>) -
   @array.put_before_gap(items)
   @release_room()
   @moved() - moved_before
+}
+
+// What a single edit does. It moves the items between the gap and its range, and no others unless
+// it resizes the array.
+spec fn GapBuffer.is_edit_of(
+  self,
+  before: GapBuffer<T>,
+  start: Int,
+  end: Int,
+  added: [T],
+  moved: Int,
+) -> Bool {
+  gap = before.gap_position()
+  0 <= start <= end <= before.items().size
+    and identical(@items(), before.items()[..start] + added + before.items()[end..])
+    and @gap_position() == start + added.size
+    and @moved() == before.moved() + moved
+    and if @capacity() == before.capacity() { moved == max(0, max(start - gap, gap - end)) }
 }
 
 // Makes all of a batch's edits in one sweep. They may be listed in any order, and their positions
