@@ -1,6 +1,7 @@
 // The array and its gap. A position counts only items, and a slot is an index into the array.
 
 import ./blanks { Blanks }
+import ./sizing
 
 // The gap never closes, so every item that it passes changes its slot, and has to be counted.
 pub type GapArray<T: Owned> {
@@ -107,9 +108,19 @@ pub spec fn GapArray.is_filled_from(self, before: GapArray<T>, added: [T]) -> Bo
     and @moved == before.moved
 }
 
+// Widens the gap, if `growth` more items would close it.
+pub fn GapArray.make_room(edit self, growth: Int) {
+  if sizing.grown_gap(@size(), @gap_size(), growth) is some(gap_size) { @resize_gap(gap_size) }
+}
+
+// Narrows the gap, if it has become too large for the items.
+pub fn GapArray.release_room(edit self) {
+  if sizing.shrunk_gap(@size(), @gap_size()) is some(gap_size) { @resize_gap(gap_size) }
+}
+
 // Reallocates the array with a gap of another size, at the same position. That counts as moving
 // every item once, even if the allocator happens to resize the memory where it is.
-pub fn GapArray.resize_gap(edit self, gap_size: Size) {
+fn GapArray.resize_gap(edit self, gap_size: Size) {
   require gap_size > 0
   claim identical(@items(), (old self).items()) and @gap_start == old @gap_start
   claim @gap_size() == gap_size and @moved == old @moved + @size()

@@ -7,12 +7,15 @@
 pub module
 
 import ./blanks { Blanks }
-import ./edits { Span, check_range, ordered_spans }
+import ./edits { check_range, ordered_spans }
 import ./gap_array { GapArray }
-import ./planning { Layout, Plan, cheaper_plan }
+import ./planning { cheaper_plan }
 import ./sizing
+import ./sweeping { layout_of, sweep }
 
 pub type GapBuffer<T: Owned> { array: GapArray<T> }
+  // The array stays in proportion to the items.
+  claim @array.capacity() <= 3 * @array.size() + 32
 
 pub type Edit<T: Owned> = edits.Edit<T>
 pub type OutOfRange = edits.OutOfRange
@@ -111,7 +114,7 @@ pub fn GapBuffer.insert(edit self, at: Int, take item: T) -> ignorable Int fails
 
   check_range(at, at, @size())
   moved_before = @moved()
-  @make_room(1)
+  @array.make_room(1)
   @array.remove(at, at)
   @array.put_one_before_gap(item)
   @moved() - moved_before
@@ -154,10 +157,10 @@ pub fn GapBuffer.replace(edit self, start: Int, end: Int, take items: List<T>) -
 
   check_range(start, end, @size())
   moved_before = @moved()
-  @make_room(items.size - (end - start))
+  @array.make_room(items.size - (end - start))
   @array.remove(start, end)
   @array.put_before_gap(items)
-  @release_room()
+  @array.release_room()
   @moved() - moved_before
 }
 
@@ -190,56 +193,11 @@ pub fn GapBuffer.apply(edit self, take batch: List<Edit<T>>) -> ignorable Sweep
   spans = ordered_spans(batch, @size())
   if spans.is_empty() { return Sweep { direction: :forward, moved: 0 } }
 
-  plan = cheaper_plan(@layout(), spans)
-  Sweep { direction: plan.direction, moved: @sweep(plan, spans, edit batch) }
+  plan = cheaper_plan(layout_of(@array), spans)
+  Sweep { direction: plan.direction, moved: sweep(edit @array, plan, spans, edit batch) }
 }
 
 // Fails as `apply` would. A refused batch is dropped, so ask first if its items can't be copied.
 pub fn GapBuffer.check(self, batch: [Edit<T>]) fails OutOfRange | Overlap {
   _ = ordered_spans(batch, @size())
-}
-
-fn GapBuffer.layout(self) -> Layout {
-  Layout { size: @size(), gap_position: @gap_position(), gap_size: @array.gap_size() }
-}
-
-fn GapBuffer.sweep(edit self, plan: Plan, spans: [Span], edit batch: [Edit<T>]) -> Int {
-  moved_before = @moved()
-  @make_room(plan.peak_growth)
-  match plan.direction {
-    :forward => sweep_forward(edit @array, spans, edit batch)
-    :backward => sweep_backward(edit @array, spans, edit batch)
-  }
-
-  @release_room()
-  @moved() - moved_before
-}
-
-fn sweep_forward<T: Owned>(edit array: GapArray<T>, spans: [Span], edit batch: [Edit<T>]) {
-  var shift = 0  // How far the edits so far have pushed the later positions.
-  for span in spans {
-    array.remove(span.start + shift, span.end + shift)
-    array.put_before_gap(batch[span.index].take_items())
-    shift += span.growth()
-  }
-}
-
-// New items go behind the gap, so that it never has to pass them. The leftmost edit's go before it,
-// where a single edit would have left them.
-fn sweep_backward<T: Owned>(edit array: GapArray<T>, spans: [Span], edit batch: [Edit<T>]) {
-  for i, span in reverse spans {
-    array.remove(span.start, span.end)
-    items = batch[span.index].take_items()
-    if i > 0 { array.put_after_gap(items) } else { array.put_before_gap(items) }
-  }
-}
-
-fn GapBuffer.make_room(edit self, growth: Int) {
-  if sizing.grown_gap(@size(), @array.gap_size(), growth) is some(gap_size) {
-    @array.resize_gap(gap_size)
-  }
-}
-
-fn GapBuffer.release_room(edit self) {
-  if sizing.shrunk_gap(@size(), @array.gap_size()) is some(gap_size) { @array.resize_gap(gap_size) }
 }

@@ -133,9 +133,9 @@ test "a batch moves no more than the opposite sweep really would, counting resiz
 
   (forward, forward_items) = forced_sweep(buffer, batch, :forward)
   (backward, backward_items) = forced_sweep(buffer, batch, :backward)
-  sweep = buffer.apply(batch)
-  expect sweep.moved == min(forward, backward)
-  expect (sweep.direction == :forward) == (forward <= backward)
+  chosen = buffer.apply(batch)
+  expect chosen.moved == min(forward, backward)
+  expect (chosen.direction == :forward) == (forward <= backward)
   expect buffer.list() == forward_items and buffer.list() == backward_items
 }
 
@@ -145,8 +145,8 @@ fn forced_sweep(
   direction: Direction,
 ) -> (Int, List<Int>) {
   spans = ordered_spans(batch, buffer.size())
-  plan = plan_for(direction, buffer.layout(), spans)
-  moved = buffer.sweep(plan, spans, edit batch)
+  plan = plan_for(direction, layout_of(buffer.array), spans)
+  moved = sweep(edit buffer.array, plan, spans, edit batch)
   expect moved == plan.cost
   (moved, buffer.into_list())
 }

@@ -1,0 +1,48 @@
+// Carries out a batch's plan on the array.
+//
+// The spans are the batch's, from left to right, and there's at least one.
+
+import ./edits { Edit, Span }
+import ./gap_array { GapArray }
+import ./planning { Layout, Plan }
+
+pub fn layout_of<T: Owned>(array: GapArray<T>) -> Layout {
+  Layout { size: array.size(), gap_position: array.gap_start, gap_size: array.gap_size() }
+}
+
+// Moves the batch's items into the array, and returns how many of the array's items moved.
+pub fn sweep<T: Owned>(
+  edit array: GapArray<T>,
+  plan: Plan,
+  spans: [Span],
+  edit batch: [Edit<T>],
+) -> Int {
+  moved_before = array.moved
+  array.make_room(plan.peak_growth)
+  match plan.direction {
+    :forward => sweep_forward(edit array, spans, edit batch)
+    :backward => sweep_backward(edit array, spans, edit batch)
+  }
+
+  array.release_room()
+  array.moved - moved_before
+}
+
+fn sweep_forward<T: Owned>(edit array: GapArray<T>, spans: [Span], edit batch: [Edit<T>]) {
+  var shift = 0  // How far the edits so far have pushed the later positions.
+  for span in spans {
+    array.remove(span.start + shift, span.end + shift)
+    array.put_before_gap(batch[span.index].take_items())
+    shift += span.growth()
+  }
+}
+
+// New items go behind the gap, so that it never has to pass them. The leftmost edit's go before it,
+// where a single edit would have left them.
+fn sweep_backward<T: Owned>(edit array: GapArray<T>, spans: [Span], edit batch: [Edit<T>]) {
+  for i, span in reverse spans {
+    array.remove(span.start, span.end)
+    items = batch[span.index].take_items()
+    if i > 0 { array.put_after_gap(items) } else { array.put_before_gap(items) }
+  }
+}
