@@ -7,7 +7,7 @@
 pub module
 
 import ./blanks { Blanks }
-import ./edits { check_range, ordered_spans }
+import ./edits { check_range, is_allowed, ordered_spans }
 import ./gap_array { GapArray }
 import ./planning { cheaper_plan }
 import ./sizing
@@ -190,6 +190,9 @@ spec fn GapBuffer.is_edit_of(
 // the edit that it ends at.
 pub fn GapBuffer.apply(edit self, take batch: List<Edit<T>>) -> ignorable Sweep
     fails OutOfRange | Overlap {
+  claim succeeds == is_allowed(old batch, old @size())
+  claim if fails { identical(self, old self) }
+
   spans = ordered_spans(batch, @size())
   if spans.is_empty() { return Sweep { direction: :forward, moved: 0 } }
 
@@ -199,5 +202,7 @@ pub fn GapBuffer.apply(edit self, take batch: List<Edit<T>>) -> ignorable Sweep
 
 // Fails as `apply` would. A refused batch is dropped, so ask first if its items can't be copied.
 pub fn GapBuffer.check(self, batch: [Edit<T>]) fails OutOfRange | Overlap {
+  claim succeeds == is_allowed(batch, @size())
+
   _ = ordered_spans(batch, @size())
 }
