@@ -145,3 +145,16 @@ pub spec fn are_apart(spans: [Span], size: Int) -> Bool {
     spans[j].end <= size and every i in 0..j { spans[i].end <= spans[j].start }
   }
 }
+
+// What a batch means: its edits are made one at a time on a plain list, from last to first.
+pub spec fn last_to_first<T: Owned + Exact>(items: [T], spans: [Span], added: [[T]]) -> [T] {
+  decreases spans.size
+
+  last = spans.last() else return items
+  if last.end > items.size or last.index >= added.size { return items }
+  edited = items[..last.start] + added[last.index] + items[last.end..]
+  last_to_first(edited, spans[..spans.size - 1], added)
+}
+
+// The items that each edit adds.
+pub spec fn added_by<T: Owned>(edits: [Edit<T>]) -> [[T]] { edits.map(change => change.items()) }

@@ -7,7 +7,7 @@
 pub module
 
 import ./blanks { Blanks }
-import ./edits { check_range, is_allowed, ordered_spans }
+import ./edits { added_by, check_range, is_allowed, last_to_first, ordered_spans }
 import ./gap_array { GapArray }
 import ./planning { cheaper_plan }
 import ./sizing
@@ -192,6 +192,9 @@ pub fn GapBuffer.apply(edit self, take batch: List<Edit<T>>) -> ignorable Sweep
     fails OutOfRange | Overlap {
   claim succeeds == is_allowed(old batch, old @size())
   claim if fails { identical(self, old self) }
+  claim if ordered_spans(old batch, old @size()) returns spans {
+    identical(@items(), last_to_first((old self).items(), spans, added_by(old batch)))
+  }
 
   spans = ordered_spans(batch, @size())
   if spans.is_empty() { return Sweep { direction: :forward, moved: 0 } }

@@ -2,7 +2,9 @@
 //
 // The spans are the batch's, from left to right, and there's at least one.
 
-import ./edits { Edit, Span }
+part proofs/sweeping
+
+import ./edits { Edit, Span, added_by, are_apart, is_order_of, last_to_first }
 import ./gap_array { GapArray }
 import ./planning { Layout, Plan }
 
@@ -17,6 +19,10 @@ pub fn sweep<T: Owned>(
   spans: [Span],
   edit batch: [Edit<T>],
 ) -> Int {
+  require not spans.is_empty()
+  proved require is_order_of(spans, batch) and are_apart(spans, array.size())
+  claim identical(array.items(), last_to_first((old array).items(), spans, added_by(old batch)))
+
   moved_before = array.moved
   array.make_room(plan.peak_growth)
   match plan.direction {
@@ -29,8 +35,21 @@ pub fn sweep<T: Owned>(
 }
 
 fn sweep_forward<T: Owned>(edit array: GapArray<T>, spans: [Span], edit batch: [Edit<T>]) {
+  proved require is_order_of(spans, batch) and are_apart(spans, array.size())
+  claim identical(array.items(), last_to_first((old array).items(), spans, added_by(old batch)))
+
+  spec (original, added) = (array.items(), added_by(batch))
   var shift = 0  // How far the edits so far have pushed the later positions.
-  for span in spans {
+  for done, span in spans {
+    invariant batch.size == added.size
+    invariant every i in done..spans.size {
+      identical(batch[spans[i].index].items(), added[spans[i].index])
+    }
+
+    invariant identical(array.items(), last_to_first(original, spans[..done], added))
+    invariant array.size() == original.size + shift
+
+    proof next_edit_forward(original, spans, added, done)
     array.remove(span.start + shift, span.end + shift)
     array.put_before_gap(batch[span.index].take_items())
     shift += span.growth()
@@ -40,7 +59,21 @@ fn sweep_forward<T: Owned>(edit array: GapArray<T>, spans: [Span], edit batch: [
 // New items go behind the gap, so that it never has to pass them. The leftmost edit's go before it,
 // where a single edit would have left them.
 fn sweep_backward<T: Owned>(edit array: GapArray<T>, spans: [Span], edit batch: [Edit<T>]) {
+  proved require is_order_of(spans, batch) and are_apart(spans, array.size())
+  claim identical(array.items(), last_to_first((old array).items(), spans, added_by(old batch)))
+
+  spec (original, added) = (array.items(), added_by(batch))
   for i, span in reverse spans {
+    invariant batch.size == added.size
+    invariant every k in 0..i {
+      identical(batch[spans[k].index].items(), added[spans[k].index])
+    }
+
+    invariant identical(
+      last_to_first(array.items(), spans[..i], added),
+      last_to_first(original, spans, added),
+    )
+
     array.remove(span.start, span.end)
     items = batch[span.index].take_items()
     if i > 0 { array.put_after_gap(items) } else { array.put_before_gap(items) }
