@@ -9,7 +9,7 @@ pub module
 import ./blanks { Blanks }
 import ./edits { added_by, check_range, is_allowed, last_to_first, ordered_spans }
 import ./gap_array { GapArray }
-import ./planning { cheaper_plan }
+import ./planning { cheaper_plan, plan_for }
 import ./sizing
 import ./sweeping { layout_of, sweep }
 
@@ -194,6 +194,16 @@ pub fn GapBuffer.apply(edit self, take batch: List<Edit<T>>) -> ignorable Sweep
   claim if fails { identical(self, old self) }
   claim if ordered_spans(old batch, old @size()) returns spans {
     identical(@items(), last_to_first((old self).items(), spans, added_by(old batch)))
+  }
+
+  claim if succeeds { @moved() == old @moved() + result.moved }
+  claim if succeeds
+      and ordered_spans(old batch, old @size()) returns spans
+      and not spans.is_empty() {
+    forward = plan_for(:forward, layout_of((old self).array), spans).cost
+    backward = plan_for(:backward, layout_of((old self).array), spans).cost
+    result.moved == min(forward, backward)
+      and (result.direction == :forward) == (forward <= backward)
   }
 
   spans = ordered_spans(batch, @size())

@@ -26,10 +26,16 @@ pub fn cheaper_plan(layout: Layout, spans: [Span]) -> Plan {
 // it inserts may fit in a gap that the opposite sweep would outgrow.
 pub fn plan_for(direction: Direction, layout: Layout, spans: [Span]) -> Plan {
   require not spans.is_empty()
+  claim result.direction == direction
+  claim result.cost
+    == travel_of(direction, layout.gap_position, spans)
+      + resize_cost(layout, result.peak_growth, growth_of(spans))
 
   (first, last) = (spans[0], spans[spans.size - 1])
   var growth = 0, highest = 0, lowest = 0, removed = 0
-  for span in spans {
+  for done, span in spans {
+    invariant growth == growth_of(spans[..done]) and removed == removed_by(spans[..done])
+
     growth += span.growth()
     highest = max(highest, growth)
     lowest = min(lowest, growth)
@@ -48,15 +54,33 @@ pub fn plan_for(direction: Direction, layout: Layout, spans: [Span]) -> Plan {
 }
 
 // How many items are between a position and the nearest point of a span.
-fn distance(position: Size, span: Span) -> Int {
+pub fn distance(position: Size, span: Span) -> Int {
   max(0, max(span.start - position, position - span.end))
 }
 
 // The array may grow before the sweep and shrink after it, and each of those moves every item.
-fn resize_cost(layout: Layout, peak_growth: Int, growth: Int) -> Int {
+pub fn resize_cost(layout: Layout, peak_growth: Int, growth: Int) -> Int {
   grown_gap = sizing.grown_gap(layout.size, layout.gap_size, peak_growth)
   final_size = layout.size + growth
   shrunk_gap = sizing.shrunk_gap(final_size, (grown_gap else layout.gap_size) - growth)
   (if grown_gap is none { 0 } else { layout.size })
     + (if shrunk_gap is none { 0 } else { final_size })
+}
+
+// The claims are written in terms of these definitions, which are never compiled.
+
+pub spec fn removed_by(spans: [Span]) -> Int { spans.sum(span => span.end - span.start) }
+
+pub spec fn growth_of(spans: [Span]) -> Int {
+  spans.sum(span => span.added - (span.end - span.start))
+}
+
+// The gap passes the items on its way to one end, and then those that are kept between the edits.
+pub spec fn travel_of(direction: Direction, gap: Size, spans: [Span]) -> Int {
+  if spans.is_empty() { return 0 }
+  (first, last) = (spans[0], spans[spans.size - 1])
+  distance(gap, if direction == :forward { first } else { last })
+    + last.end
+    - first.start
+    - removed_by(spans)
 }

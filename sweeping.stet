@@ -6,7 +6,7 @@ part proofs/sweeping
 
 import ./edits { Edit, Span, added_by, are_apart, is_order_of, last_to_first }
 import ./gap_array { GapArray }
-import ./planning { Layout, Plan }
+import ./planning { Layout, Plan, growth_of, resize_cost, travel_of }
 
 pub fn layout_of<T: Owned>(array: GapArray<T>) -> Layout {
   Layout { size: array.size(), gap_position: array.gap_start, gap_size: array.gap_size() }
@@ -22,6 +22,14 @@ pub fn sweep<T: Owned>(
   require not spans.is_empty()
   proved require is_order_of(spans, batch) and are_apart(spans, array.size())
   claim identical(array.items(), last_to_first((old array).items(), spans, added_by(old batch)))
+  claim result == array.moved - old array.moved
+  claim result
+    == travel_of(plan.direction, old array.gap_start, spans)
+      + resize_cost(layout_of(old array), plan.peak_growth, growth_of(spans))
+  claim array.gap_start == match plan.direction {
+    :forward => spans[spans.size - 1].end + growth_of(spans)
+    :backward => spans[0].start + spans[0].added
+  }
 
   moved_before = array.moved
   array.make_room(plan.peak_growth)
@@ -37,6 +45,10 @@ pub fn sweep<T: Owned>(
 fn sweep_forward<T: Owned>(edit array: GapArray<T>, spans: [Span], edit batch: [Edit<T>]) {
   proved require is_order_of(spans, batch) and are_apart(spans, array.size())
   claim identical(array.items(), last_to_first((old array).items(), spans, added_by(old batch)))
+  claim array.capacity() == old array.capacity()
+    and array.size() == old array.size() + growth_of(spans)
+  claim array.moved == old array.moved + travel_of(:forward, old array.gap_start, spans)
+  claim if spans.last() is some(last) { array.gap_start == last.end + growth_of(spans) }
 
   spec (original, added) = (array.items(), added_by(batch))
   var shift = 0  // How far the edits so far have pushed the later positions.
@@ -47,7 +59,12 @@ fn sweep_forward<T: Owned>(edit array: GapArray<T>, spans: [Span], edit batch: [
     }
 
     invariant identical(array.items(), last_to_first(original, spans[..done], added))
-    invariant array.size() == original.size + shift
+    invariant array.size() == original.size + shift and shift == growth_of(spans[..done])
+    invariant array.capacity() == old array.capacity()
+    invariant array.moved
+      == old array.moved + travel_of(:forward, old array.gap_start, spans[..done])
+    invariant array.gap_start
+      == if done == 0 { old array.gap_start } else { spans[done - 1].end + shift }
 
     proof next_edit_forward(original, spans, added, done)
     array.remove(span.start + shift, span.end + shift)
@@ -61,6 +78,10 @@ fn sweep_forward<T: Owned>(edit array: GapArray<T>, spans: [Span], edit batch: [
 fn sweep_backward<T: Owned>(edit array: GapArray<T>, spans: [Span], edit batch: [Edit<T>]) {
   proved require is_order_of(spans, batch) and are_apart(spans, array.size())
   claim identical(array.items(), last_to_first((old array).items(), spans, added_by(old batch)))
+  claim array.capacity() == old array.capacity()
+    and array.size() == old array.size() + growth_of(spans)
+  claim array.moved == old array.moved + travel_of(:backward, old array.gap_start, spans)
+  claim if spans.first() is some(first) { array.gap_start == first.start + first.added }
 
   spec (original, added) = (array.items(), added_by(batch))
   for i, span in reverse spans {
@@ -73,6 +94,16 @@ fn sweep_backward<T: Owned>(edit array: GapArray<T>, spans: [Span], edit batch: 
       last_to_first(array.items(), spans[..i], added),
       last_to_first(original, spans, added),
     )
+
+    invariant array.size() == original.size + growth_of(spans[i..])
+    invariant array.capacity() == old array.capacity()
+    invariant array.moved == old array.moved + travel_of(:backward, old array.gap_start, spans[i..])
+    invariant array.gap_start
+      == if i == spans.size {
+        old array.gap_start
+      } else {
+        spans[i].start + if i == 0 { spans[0].added } else { 0 }
+      }
 
     array.remove(span.start, span.end)
     items = batch[span.index].take_items()
