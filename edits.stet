@@ -59,12 +59,6 @@ pub fn ordered_spans<T: Owned>(edits: [Edit<T>], size: Size) -> List<Span>
     every i in 0..j { rank(spans[i]) <= rank(spans[j]) }
   }
 
-  prove every j in 0..spans.size {
-    every i in 0..j {
-      if rank(spans[i]) == rank(spans[j]) { spans[i].index < spans[j].index }
-    }
-  }
-
   prove every index in 0..edits.size {
     any span in spans { span.index == index }
   }

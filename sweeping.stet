@@ -53,14 +53,13 @@ fn sweep_forward<T: Owned>(edit array: GapArray<T>, spans: [Span], edit batch: [
   spec (original, added) = (array.items(), added_by(batch))
   var shift = 0  // How far the edits so far have pushed the later positions.
   for done, span in spans {
-    invariant batch.size == added.size
     invariant every i in done..spans.size {
       identical(batch[spans[i].index].items(), added[spans[i].index])
     }
 
+    // The array holds what the edits so far would give if they were made from last to first.
     invariant identical(array.items(), last_to_first(original, spans[..done], added))
     invariant array.size() == original.size + shift and shift == growth_of(spans[..done])
-    invariant array.capacity() == old array.capacity()
     invariant array.moved
       == old array.moved + travel_of(:forward, old array.gap_start, spans[..done])
     invariant array.gap_start

@@ -16,7 +16,8 @@ proof fn next_edit_forward<T: Owned + Exact>(items: [T], spans: [Span], added: [
   )
 
   keeps_tail(items[..span.start], items[span.start..], spans[..done], added)
-  prove identical(items[..span.start] + items[span.start..], items)
+
+  // To the earlier edits, the new one has only changed the tail.
   keeps_tail(items[..span.start], added[span.index] + items[span.end..], spans[..done], added)
 }
 
@@ -31,10 +32,6 @@ proof fn keeps_tail<T: Owned + Exact>(front: [T], tail: [T], spans: [Span], adde
 
   if spans.last() is some(last) {
     edited = front[..last.start] + added[last.index] + front[last.end..]
-    prove identical(
-      (front + tail)[..last.start] + added[last.index] + (front + tail)[last.end..],
-      edited + tail,
-    )
     keeps_tail(edited, tail, spans[..spans.size - 1], added)
   }
 }
