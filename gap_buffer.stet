@@ -37,7 +37,7 @@ pub fn GapBuffer.new<T: Owned + Copy + Equal>(take items: List<T>, blank: T) -> 
 // Like `new`, for items that can't be copied or compared. It calls `make_blank` for each empty
 // slot.
 pub fn GapBuffer.new_by(take items: List<T>, take make_blank: fn() -> T) -> GapBuffer<T> {
-  with_blanks(items, Blanks.made_by(make_blank))
+  with_blanks(items, :made_by(make_blank))
 }
 
 fn with_blanks<T: Owned>(take items: List<T>, take blanks: Blanks<T>) -> GapBuffer<T> {
