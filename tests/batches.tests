@@ -21,6 +21,16 @@ test "edits may touch, and inserts at one position keep their order" {
   expect after_batch("abc", [:insert(2, ")"), :replace(1, 2, "B"), :insert(1, "(")]) == "a(B)c"
 }
 
+test "a sweep asks for no more room than it needs, in either direction" {
+  // The gap has 21 slots, and one has to stay empty.
+  (gap, extra, capacity) = each((0, 0, 31), (10, 0, 31), (0, 1, 62), (10, 1, 62))
+  var buffer = buffer_of("0123456789")
+  buffer.insert_all(gap, [])
+  long = "x".repeat(11 + extra).into_bytes()
+  buffer.apply([:insert(0, "y".repeat(11).into_bytes()), :delete(4, 6), :insert(10, long)])
+  expect buffer.capacity() == capacity
+}
+
 test "an empty batch changes nothing" {
   var buffer = buffer_of("abc")
   expect buffer.apply([]) == Sweep { direction: :forward, moved: 0 }
