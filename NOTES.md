@@ -13,3 +13,11 @@
 5. The count that I'm given is the number of items that moved.
 6. I can read any range as at most two slices, and reading never moves the gap.
 7. The gap stays at my latest edit, and the array stays in proportion to my items.
+
+## Other rules
+- If both directions cost the same, the sweep goes forward.
+- A batch leaves the gap after the new items of the edit that its sweep ends at, which is the leftmost for a backward sweep.
+- An empty batch changes nothing. An edit that adds and removes nothing still brings the gap to its position, and still overlaps a range that it's strictly inside.
+- A batch that's both out of range and overlapping fails with `OutOfRange`, for the first such edit that it lists.
+- The array grows before a sweep, to fit the most items that it will hold on the way, and shrinks after it. A resize counts every item once, whatever the allocator does.
+- The gap always has at least one slot.
