@@ -50,11 +50,11 @@ A bad range fails with `OutOfRange`. Items have to own their data, so use `Text`
 - A batch's count is the lower of the two directions' planned costs, and a sweep counts just what was planned for it, including resizes.
 - The array never has more than 3 × size + 32 slots.
 
-The proofs cover calls that return, and are checked for items of Int, u8, Char, Text and a plain variant. Reads can't move the gap, since the compiler gives them no way to change the buffer.
+The proofs cover calls that return, and are checked for sample item types: at least Int, and for `apply` also u8, Char and Text. Reads can't move the gap, since the compiler gives them no way to change the buffer.
 
 **Checked at run time:** that a sweep was given a large enough gap, and that indexes and counts are in range.
 
-**Only tested,** mostly against a plain list: that no call panics, that a sweep asks for no more room than it needs, that a single edit's count matches the items whose slots changed, which edits an `Overlap` names, that resizes are rare, and that a removed item is dropped at once.
+**Only tested,** mostly against a plain list: that no call panics, that each kind of edit in a batch is read as the right range and items, that a sweep asks for no more room than it needs, that a single edit's count matches the items whose slots changed, which edits an `Overlap` names, that resizes are rare, and that a removed item is dropped at once.
 
 ## Speed
 bench/main.stet took these times for each edit, including resizes and building the batch.
