@@ -1,0 +1,139 @@
+// Plays editing sessions on the buffer and on its plain version, and compares every answer.
+
+import gap_buffer { Edit, GapBuffer, OutOfRange, Overlap, Sweep }
+import random { Rng }
+
+import ./plain_buffer { Change, PlainBuffer }
+
+type Outcome = swept(Sweep) | out_of_range(OutOfRange) | overlap(Overlap)
+
+fn outcome_of(call: fn() -> Sweep fails OutOfRange | Overlap) -> Outcome {
+  sweep = call() catch refusal {
+    return match refusal {
+      OutOfRange(range) => :out_of_range(range)
+      Overlap(pair) => :overlap(pair)
+    }
+  }
+
+  :swept(sweep)
+}
+
+type Session<T: Owned + Copy + Equal> {
+  buffer: GapBuffer<T>,
+  plain: PlainBuffer<T>,
+  rng: Rng,
+  item_of: fn(Int) -> T,
+}
+
+fn Session.change(edit self, start: Int, end: Int, added: Int) -> Change<T> {
+  seed = @rng.below(1_000_000)
+  Change { start, end, items: List.filled_by(added, i => @item_of(seed + i)) }
+}
+
+fn Session.edit_once(edit self, at: Int, removed: Int, added: Int) {
+  start = at.clamp(0, @buffer.size())
+  change = @change(start, min(start + removed, @buffer.size()), added)
+  moved = match (change.end - start, added) {
+    (0, 1) => @buffer.insert(start, change.items[0])
+    (0, _) => @buffer.insert_all(start, change.items)
+    (_, 0) => @buffer.delete(start, change.end)
+    else => @buffer.replace(start, change.end, change.items)
+  }
+
+  expect moved == @plain.apply([change]).moved
+}
+
+// The edits may touch. They're listed in order, backward or shuffled, and a few batches have an
+// extra edit that may be refused.
+fn Session.edit_in_batch(edit self) {
+  (size, spread) = (@buffer.size(), [1, 3, 50, 150][@rng.below(4)])
+  most_edits = [1, 4, 50, 300][@rng.below(4)]
+  var changes = List<Change<T>>(), at = @rng.below(size + 1)
+  while at <= size and changes.size < most_edits {
+    end = min(at + @rng.below(3) * @rng.below(5), size)
+    changes.push(@change(at, end, @rng.below(3) * @rng.below(5)))
+    at = end + @rng.below(spread)
+  }
+
+  if @rng.below(4) == 0 {
+    start = @rng.between(-2, size + 2)
+    extra = @change(start, start + @rng.between(-1, 9), @rng.below(2))
+    changes.insert(@rng.below(changes.size + 1), extra)
+  }
+
+  match @rng.below(4) {
+    0 => changes.reverse()
+    1 => @rng.shuffle(edit changes)
+    else => {}
+  }
+
+  batch = changes.map(as_edit)
+  expected = outcome_of(() => @plain.apply(changes))
+  expect (@buffer.check(batch) succeeds) == (expected is :swept(_))
+  expect outcome_of(() => @buffer.apply(batch)) == expected
+}
+
+fn as_edit<T: Owned + Copy>(change: Change<T>) -> Edit<T> {
+  Change { start, end, items } = change
+  if start == end { return :insert(start, items) }
+  if items.is_empty() { :delete(start, end) } else { :replace(start, end, items) }
+}
+
+fn Session.step(edit self) {
+  (size, gap) = (@buffer.size(), @buffer.gap_position())
+  anywhere = @rng.below(size + 1)
+  match @rng.below(16) {
+    0 => @edit_once(anywhere, 0, 1)
+    1 => @edit_once([0, size][@rng.below(2)], 1, 1)
+    2 => @edit_once(anywhere / 8, @rng.below(2 * size + 1), @rng.below(3))
+    3 => @edit_once(anywhere, @rng.below(3), @rng.below(400))
+    // This all but closes the gap, or just outgrows it.
+    4 if size < 2000 => @edit_once(anywhere, 0, max(0, @buffer.capacity() - size - @rng.below(9)))
+    5..=8 => @edit_in_batch()
+    else => @edit_once(gap + @rng.between(-70, 70), @rng.below(3), @rng.below(3))
+  }
+}
+
+fn Session.expect_agreement(self) {
+  expect @buffer.capacity() == @plain.capacity and @buffer.moved() == @plain.moved
+  expect @buffer.slices(0, @buffer.size())
+    == (@plain.items[..@plain.gap], @plain.items[@plain.gap..])
+}
+
+fn play<T: Owned + Copy + Equal>(
+  seed: Int,
+  take item_of: fn(Int) -> T,
+  new_buffer: fn(take List<T>) -> GapBuffer<T>,
+) {
+  var rng = random.new(seed)
+  items = List.filled_by(rng.below(3) * rng.below(500), i => item_of(i))
+  var session = Session { buffer: new_buffer(items), plain: PlainBuffer.new(items), rng, item_of }
+  for _ in 0..60 {
+    session.step()
+    session.expect_agreement()
+  }
+
+  expect session.buffer.into_list() == session.plain.items
+}
+
+data Step { note: u8, length: u16, offset: i32 }
+
+fn byte_of(n: Int) -> u8 { u8(1 + n % 251) }
+
+fn line_of(n: Int) -> Text { "line {n}" }
+
+fn step_of(n: Int) -> Step { Step { note: u8.wrap(n), length: 96, offset: i32(n) } }
+
+fn no_step() -> Step { Step { note: 0, length: 0, offset: 0 } }
+
+test "sessions on bytes agree with the plain version" (seed: Int) {
+  play(seed, byte_of, items => GapBuffer.new(items, 0))
+}
+
+test "sessions on lines agree with the plain version" (seed: Int) {
+  play(seed, line_of, items => GapBuffer.new(items, ""))
+}
+
+test "sessions on steps agree with the plain version" (seed: Int) {
+  play(seed, step_of, items => GapBuffer.new_by(items, no_step))
+}
