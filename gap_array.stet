@@ -1,6 +1,7 @@
 // The array and its gap. A position counts only items, and a slot is an index into the array.
 
 import ./blanks { Blanks }
+import ./shifting { swap_across }
 import ./sizing
 
 // The gap never closes, so every item that it passes changes its slot, and has to be counted.
@@ -62,12 +63,7 @@ pub fn GapArray.remove(edit self, start: Size, end: Size) {
   claim @capacity() == old @capacity()
   claim @moved == old @moved + max(0, max(start - old @gap_start, old @gap_start - end))
 
-  if @gap_start < start {
-    @move_gap_right(start - @gap_start)
-  } else if @gap_start > end {
-    @move_gap_left(@gap_start - end)
-  }
-
+  @move_gap(@gap_start.clamp(start, end))
   new_gap_end = end + @gap_size()
   if start < @gap_start { @blanks.overwrite(edit @slots[start..@gap_start]) }
   if @gap_end < new_gap_end { @blanks.overwrite(edit @slots[@gap_end..new_gap_end]) }
@@ -135,49 +131,15 @@ fn GapArray.resize_gap(edit self, gap_size: Size) {
   @slots.shrink_to_fit()
 }
 
-// Items that all fit in the gap trade places with its blanks. More than that are rotated, which
-// stays fast however small the gap is. Either way the time depends only on `count`.
-fn GapArray.move_gap_right(edit self, count: Size) {
-  require count <= @slots.size - @gap_end
-  claim identical(@items(), (old self).items()) and @slots.size == old @slots.size
-  claim @gap_start == old @gap_start + count and @moved == old @moved + count
+inline fn GapArray.move_gap(edit self, to: Size) {
+  require to <= @size()
+  tested claim identical(@items(), (old self).items()) and @slots.size == old @slots.size
+  tested claim @gap_start == to and @moved == old @moved + (to - old @gap_start).abs()
 
-  (start, end) = (@gap_start, @gap_end)
-  if count <= end - start {
-    swap_ends(edit @slots[start..end + count], count)
-  } else {
-    @slots[start..end + count].rotate_left(end - start)
-  }
-
-  (@gap_start, @gap_end) = (start + count, end + count)
-  @moved += count
-}
-
-fn GapArray.move_gap_left(edit self, count: Size) {
-  require count <= @gap_start
-  claim identical(@items(), (old self).items()) and @slots.size == old @slots.size
-  claim @gap_start == old @gap_start - count and @moved == old @moved + count
-
-  (start, end) = (@gap_start, @gap_end)
-  if count <= end - start {
-    swap_ends(edit @slots[start - count..end], count)
-  } else {
-    @slots[start - count..end].rotate_left(count)
-  }
-
-  (@gap_start, @gap_end) = (start - count, end - count)
-  @moved += count
-}
-
-// Swaps the first `count` slots with the last `count`.
-fn swap_ends<T>(edit slots: [T], count: Size) {
-  require count <= slots.size - count
-  claim identical(slots[..count], (old slots)[slots.size - count..])
-  claim identical(slots[slots.size - count..], (old slots)[..count])
-
-  slots.edit_split(slots.size - count, (edit front, edit back) => {
-    swap_items(edit front[..count], edit back)
-  })
+  gap_size = @gap_size()
+  swap_across(edit @slots, gap_size, @gap_start, to)
+  @moved += (to - @gap_start).abs()
+  (@gap_start, @gap_end) = (to, to + gap_size)
 }
 
 fn swap_items<T>(edit a: [T], edit b: [T]) {

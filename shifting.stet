@@ -1,0 +1,62 @@
+// Takes a run of items from one side of the gap to the other.
+//
+// Blanks are interchangeable, so it doesn't matter what order they're left in.
+
+// With a smaller gap than this, rotating is faster than swapping a gap's worth at a time.
+const least_gap_to_swap = 32
+
+// Moves a gap of `gap` slots from the slot `from` to the slot `to`, by trading items for blanks.
+pub inline fn swap_across<T>(edit slots: [T], gap: Size, from: Size, to: Size) {
+  require gap > 0, from + gap <= slots.size, to + gap <= slots.size
+  tested claim is_shifted(slots, old slots, gap, from, to)
+
+  // This is the same swap in either direction, so there's no branch on which it is.
+  low = min(from, to)
+  count = max(from, to) - low
+  if count <= gap {
+    swap_runs(edit slots, low, low + gap, count)
+  } else {
+    swap_far(edit slots, gap, from, to)
+  }
+}
+
+// The items are in the same order, with the gap at `to` instead of `from`.
+pub spec fn is_shifted<T: Exact>(slots: [T], before: [T], gap: Size, from: Size, to: Size) -> Bool {
+  slots.size == before.size
+    and identical(slots[..to] + slots[to + gap..], before[..from] + before[from + gap..])
+}
+
+fn swap_far<T>(edit slots: [T], gap: Size, from: Size, to: Size) {
+  require gap > 0, from + gap <= slots.size, to + gap <= slots.size
+  tested claim is_shifted(slots, old slots, gap, from, to)
+
+  if gap < least_gap_to_swap {
+    edit passed = slots[min(from, to)..max(from, to) + gap]
+    passed.rotate_left(if from < to { gap } else { from - to })
+    return
+  }
+
+  var at = from
+  while at != to {
+    next = to.clamp(at - gap, at + gap)
+    low = min(at, next)
+    swap_runs(edit slots, low, low + gap, max(at, next) - low)
+    at = next
+  }
+}
+
+// Swaps the `count` slots at `a` with those at `b`.
+//
+// `Slice.swap` moves a record whole, whereas `swap` moves it a field at a time. Every other swap
+// names its slots the other way round, so that stores come in pairs to one cache line, which a
+// processor can retire together.
+inline fn swap_runs<T>(edit slots: [T], a: Size, b: Size, count: Size) {
+  require a + count <= b, b + count <= slots.size
+
+  for pair in 0..count / 2 {
+    slots.swap(a + 2 * pair, b + 2 * pair)
+    slots.swap(b + 2 * pair + 1, a + 2 * pair + 1)
+  }
+
+  if count % 2 == 1 { slots.swap(a + count - 1, b + count - 1) }
+}
