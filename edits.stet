@@ -21,16 +21,25 @@ Overlap is Shown {
   fn text(self) -> Text { "edits {@first} and {@second} of the batch overlap" }
 }
 
-// The edit at `index` in a batch, without its items. It puts `added` of them in place of a range.
-pub data Span { start: Size, end: Size, added: Size, index: Size } where start <= end
-
-pub fn Span.growth(self) -> Int { @added - (@end - @start) }
+// The range of the edit at `index` in a batch.
+pub data Span { start: Size, end: Size, index: Size } where start <= end
 
 pub fn check_range(start: Int, end: Int, size: Size) fails OutOfRange {
   if not (0 <= start <= end <= size) { fail OutOfRange { start, end, size } }
 }
 
-// Checks a batch for a list of `size` items, and returns its edits from left to right.
+// Checks a batch for a list of `size` items, and lists its edits from left to right.
+pub fn sort_edits<T: Owned>(edit edits: List<Edit<T>>, size: Size) fails OutOfRange | Overlap {
+  tested claim succeeds == is_allowed(old edits, size)
+  tested claim if ordered_spans(old edits, size) returns spans {
+    identical(edits, listed_by(spans, old edits)) and is_in_order(edits, size)
+  }
+
+  spans = ordered_spans(edits, size)
+  edits = spans.map(span => replace(edit edits[span.index], :delete(0, 0)))
+}
+
+// Checks a batch for a list of `size` items, and returns its ranges from left to right.
 pub fn ordered_spans<T: Owned>(edits: [Edit<T>], size: Size) -> List<Span>
     fails OutOfRange | Overlap {
   claim succeeds == is_allowed(edits, size)
@@ -46,7 +55,7 @@ pub fn ordered_spans<T: Owned>(edits: [Edit<T>], size: Size) -> List<Span>
 
     (start, end) = change.range()
     check_range(start, end, size)
-    spans.push(Span { start, end, added: change.items().size, index })
+    spans.push(Span { start, end, index })
   }
 
   if not spans.is_sorted_by(rank) { spans.sort_by_int(rank) }
@@ -88,21 +97,31 @@ internal fn Edit.range(self) -> (Int, Int) {
   }
 }
 
-internal fn Edit.items(self) -> [T] {
+// The range, and how many items take its place.
+internal fn Edit.extent(self) -> (Int, Int, Size) {
+  match self {
+    :insert(at, items) => (at, at, items.size)
+    :delete(start, end) => (start, end, 0)
+    :replace(start, end, items) => (start, end, items.size)
+  }
+}
+
+internal fn Edit.into_parts(take self) -> (Int, Int, List<T>) {
+  match take self {
+    :insert(at, items) => (at, at, items)
+    :delete(start, end) => (start, end, [])
+    :replace(start, end, items) => (start, end, items)
+  }
+}
+
+// The claims are written in terms of these definitions, which are never compiled.
+
+internal spec fn Edit.items(self) -> [T] {
   match self {
     :insert(_, items) | :replace(_, _, items) => items
     :delete(_, _) => []
   }
 }
-
-internal fn Edit.take_items(edit self) -> List<T> {
-  match edit self {
-    :insert(_, items) | :replace(_, _, items) => items.take()
-    :delete(_, _) => []
-  }
-}
-
-// The claims above are written in terms of these definitions, which are never compiled.
 
 // Every edit is in range, and no two overlap.
 pub spec fn is_allowed<T: Owned>(edits: [Edit<T>], size: Int) -> Bool {
@@ -127,10 +146,7 @@ pub spec fn is_order_of<T: Owned>(spans: [Span], edits: [Edit<T>]) -> Bool {
 }
 
 pub spec fn Span.describes<T: Owned>(self, edits: [Edit<T>]) -> Bool {
-  @index < edits.size
-    and edits[@index].range().0 == @start
-    and edits[@index].range().1 == @end
-    and edits[@index].items().size == @added
+  @index < edits.size and edits[@index].range().0 == @start and edits[@index].range().1 == @end
 }
 
 // The spans run from left to right without overlapping, within a list of `size` items.
@@ -140,15 +156,26 @@ pub spec fn are_apart(spans: [Span], size: Int) -> Bool {
   }
 }
 
-// What a batch means: its edits are made one at a time on a plain list, from last to first.
-pub spec fn last_to_first<T: Owned + Exact>(items: [T], spans: [Span], added: [[T]]) -> [T] {
-  decreases spans.size
-
-  last = spans.last() else return items
-  if last.end > items.size or last.index >= added.size { return items }
-  edited = items[..last.start] + added[last.index] + items[last.end..]
-  last_to_first(edited, spans[..spans.size - 1], added)
+// The edits in the spans' order.
+pub spec fn listed_by<T: Owned>(spans: [Span], edits: [Edit<T>]) -> [Edit<T>] {
+  spans.map(span => edits.get(span.index) else :delete(0, 0))
 }
 
-// The items that each edit adds.
-pub spec fn added_by<T: Owned>(edits: [Edit<T>]) -> [[T]] { edits.map(change => change.items()) }
+// The edits are listed from left to right without overlapping, within a list of `size` items.
+pub spec fn is_in_order<T: Owned>(edits: [Edit<T>], size: Int) -> Bool {
+  every j in 0..edits.size {
+    0 <= edits[j].range().0 <= edits[j].range().1 <= size
+      and every i in 0..j { edits[i].range().1 <= edits[j].range().0 }
+  }
+}
+
+// What a batch means once it's in order: its edits are made one at a time on a plain list, from
+// last to first.
+pub spec fn last_to_first<T: Owned>(items: [T], edits: [Edit<T>]) -> [T] {
+  decreases edits.size
+
+  last = edits.last() else return items
+  (start, end) = last.range()
+  if not (0 <= start <= end <= items.size) { return items }
+  last_to_first(items[..start] + last.items() + items[end..], edits[..edits.size - 1])
+}

@@ -7,9 +7,9 @@
 pub module
 
 import ./blanks { Blanks }
-import ./edits { added_by, check_range, is_allowed, last_to_first, ordered_spans }
+import ./edits { check_range, is_allowed, last_to_first, listed_by, ordered_spans, sort_edits }
 import ./gap_array { GapArray }
-import ./planning { cheaper_plan, plan_for }
+import ./planning { cheaper_plan, plan_for, survey_of }
 import ./sizing
 import ./sweeping { layout_of, sweep }
 
@@ -190,32 +190,39 @@ spec fn GapBuffer.is_edit_of(
 // the edit that it ends at.
 pub fn GapBuffer.apply(edit self, take batch: List<Edit<T>>) -> ignorable Sweep
     fails OutOfRange | Overlap {
-  claim succeeds == is_allowed(old batch, old @size())
-  claim if fails { identical(self, old self) }
-  claim if ordered_spans(old batch, old @size()) returns spans {
-    identical(@items(), last_to_first((old self).items(), spans, added_by(old batch)))
+  tested claim succeeds == is_allowed(old batch, old @size())
+  tested claim if fails { identical(self, old self) }
+  tested claim if ordered_spans(old batch, old @size()) returns spans {
+    identical(@items(), last_to_first((old self).items(), listed_by(spans, old batch)))
   }
 
-  claim if succeeds { @moved() == old @moved() + result.moved }
-  claim if succeeds
+  tested claim if succeeds { @moved() == old @moved() + result.moved }
+  tested claim if succeeds
       and ordered_spans(old batch, old @size()) returns spans
-      and not spans.is_empty() {
-    forward = plan_for(:forward, layout_of((old self).array), spans).cost
-    backward = plan_for(:backward, layout_of((old self).array), spans).cost
+      and not spans.is_empty()
+      and survey_of(listed_by(spans, old batch), old @size()) is some(survey) {
+    forward = plan_for(:forward, layout_of((old self).array), survey).cost
+    backward = plan_for(:backward, layout_of((old self).array), survey).cost
     result.moved == min(forward, backward)
       and (result.direction == :forward) == (forward <= backward)
   }
 
-  spans = ordered_spans(batch, @size())
-  if spans.is_empty() { return Sweep { direction: :forward, moved: 0 } }
+  if batch.is_empty() { return Sweep { direction: :forward, moved: 0 } }
 
-  plan = cheaper_plan(layout_of(@array), spans)
-  Sweep { direction: plan.direction, moved: sweep(edit @array, plan, spans, edit batch) }
+  // Most batches are listed in order already.
+  survey = survey_of(batch, @size()) else {
+    sort_edits(edit batch, @size())
+    survey_of(batch, @size()) else panic("a sorted batch is out of order")
+  }
+
+  plan = cheaper_plan(layout_of(@array), survey)
+  Sweep { direction: plan.direction, moved: sweep(edit @array, plan, batch) }
 }
 
 // Fails as `apply` would. A refused batch is dropped, so ask first if its items can't be copied.
 pub fn GapBuffer.check(self, batch: [Edit<T>]) fails OutOfRange | Overlap {
-  claim succeeds == is_allowed(batch, @size())
+  tested claim succeeds == is_allowed(batch, @size())
 
+  if batch.is_empty() or survey_of(batch, @size()) is not none { return }
   _ = ordered_spans(batch, @size())
 }

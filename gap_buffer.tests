@@ -144,9 +144,9 @@ fn forced_sweep(
   take batch: List<Edit<Int>>,
   direction: Direction,
 ) -> (Int, List<Int>) {
-  spans = ordered_spans(batch, buffer.size())
-  plan = plan_for(direction, layout_of(buffer.array), spans)
-  moved = sweep(edit buffer.array, plan, spans, edit batch)
+  survey = survey_of(batch, buffer.size()) else panic("the batch is out of order")
+  plan = plan_for(direction, layout_of(buffer.array), survey)
+  moved = sweep(edit buffer.array, plan, batch)
   expect moved == plan.cost
   (moved, buffer.into_list())
 }

@@ -1,8 +1,6 @@
 // Works out what a sweep would move in each direction, without touching an item.
-//
-// The spans are a batch's, from left to right, and there's at least one.
 
-import ./edits { Span }
+import ./edits { Edit, is_in_order }
 import ./sizing
 
 pub type Direction = forward | backward
@@ -10,52 +8,66 @@ pub type Direction = forward | backward
 // The buffer's shape before the sweep.
 pub data Layout { size: Size, gap_position: Size, gap_size: Size }
 
+// What a plan needs to know of a batch. Going from left to right, the list grows by between
+// `lowest` and `highest` items, and ends up `growth` items longer.
+pub data Survey {
+  first: (Int, Int),
+  last: (Int, Int),
+  kept_between: Int,
+  growth: Int,
+  highest: Int,
+  lowest: Int,
+}
+
 // A sweep needs a gap that can take `peak_growth` more items, and moves `cost` items in all.
 pub data Plan { direction: Direction, peak_growth: Int, cost: Int }
 
-// A tie goes forward.
-pub fn cheaper_plan(layout: Layout, spans: [Span]) -> Plan {
-  require not spans.is_empty()
+// Checks and measures a batch in one pass. Returns none unless its edits are listed from left to
+// right, are within `size` items, and don't overlap.
+pub fn survey_of<T: Owned>(edits: [Edit<T>], size: Size) -> Survey? {
+  require not edits.is_empty()
+  tested claim (result is not none) == is_in_order(edits, size)
+  tested claim if result is some(survey) { survey.describes(edits) }
 
-  forward = plan_for(:forward, layout, spans)
-  backward = plan_for(:backward, layout, spans)
+  first = edits[0].range()
+  if first.0 < 0 { return none }
+  var last = (first.0, first.0), kept_between = 0, growth = 0, highest = 0, lowest = 0
+  for change in edits {
+    (start, end, added) = change.extent()
+    if not (last.1 <= start <= end <= size) { return none }
+    kept_between += start - last.1
+    growth += added - (end - start)
+    highest = max(highest, growth)
+    lowest = min(lowest, growth)
+    last = (start, end)
+  }
+
+  Survey { first, last, kept_between, growth, highest, lowest }
+}
+
+// A tie goes forward.
+pub fn cheaper_plan(layout: Layout, survey: Survey) -> Plan {
+  forward = plan_for(:forward, layout, survey)
+  backward = plan_for(:backward, layout, survey)
   if backward.cost < forward.cost { backward } else { forward }
 }
 
 // Resizes are part of the cost, since they can depend on the direction. A sweep that deletes before
 // it inserts may fit in a gap that the opposite sweep would outgrow.
-pub fn plan_for(direction: Direction, layout: Layout, spans: [Span]) -> Plan {
-  require not spans.is_empty()
-  claim result.direction == direction
-  claim result.cost
-    == travel_of(direction, layout.gap_position, spans)
-      + resize_cost(layout, result.peak_growth, growth_of(spans))
-
-  (first, last) = (spans[0], spans[spans.size - 1])
-  var growth = 0, highest = 0, lowest = 0, removed = 0
-  for done, span in spans {
-    invariant growth == growth_of(spans[..done]) and removed == removed_by(spans[..done])
-
-    growth += span.growth()
-    highest = max(highest, growth)
-    lowest = min(lowest, growth)
-    removed += span.end - span.start
-  }
-
+pub fn plan_for(direction: Direction, layout: Layout, survey: Survey) -> Plan {
   // At each point, a backward sweep has made just the edits that a forward one hasn't.
   (start, peak_growth) = match direction {
-    :forward => (first, highest)
-    :backward => (last, growth - lowest)
+    :forward => (survey.first, survey.highest)
+    :backward => (survey.last, survey.growth - survey.lowest)
   }
 
-  kept_between = last.end - first.start - removed
-  travel = distance(layout.gap_position, start) + kept_between
-  Plan { direction, peak_growth, cost: travel + resize_cost(layout, peak_growth, growth) }
+  travel = distance(layout.gap_position, start) + survey.kept_between
+  Plan { direction, peak_growth, cost: travel + resize_cost(layout, peak_growth, survey.growth) }
 }
 
-// How many items are between a position and the nearest point of a span.
-pub fn distance(position: Size, span: Span) -> Int {
-  max(0, max(span.start - position, position - span.end))
+// How many items are between a position and the nearest point of a range.
+pub fn distance(position: Size, range: (Int, Int)) -> Int {
+  max(0, max(range.0 - position, position - range.1))
 }
 
 // The array may grow before the sweep and shrink after it, and each of those moves every item.
@@ -69,18 +81,28 @@ pub fn resize_cost(layout: Layout, peak_growth: Int, growth: Int) -> Int {
 
 // The claims are written in terms of these definitions, which are never compiled.
 
-pub spec fn removed_by(spans: [Span]) -> Int { spans.sum(span => span.end - span.start) }
+pub spec fn Survey.describes<T: Owned>(self, edits: [Edit<T>]) -> Bool {
+  not edits.is_empty()
+    and @first == edits[0].range()
+    and @last == edits[edits.size - 1].range()
+    and @kept_between == @last.1 - @first.0 - removed_by(edits)
+    and @growth == growth_of(edits)
+}
 
-pub spec fn growth_of(spans: [Span]) -> Int {
-  spans.sum(span => span.added - (span.end - span.start))
+pub spec fn removed_by<T: Owned>(edits: [Edit<T>]) -> Int {
+  edits.sum(change => change.range().1 - change.range().0)
+}
+
+pub spec fn growth_of<T: Owned>(edits: [Edit<T>]) -> Int {
+  edits.sum(change => change.items().size - (change.range().1 - change.range().0))
 }
 
 // The gap passes the items on its way to one end, and then those that are kept between the edits.
-pub spec fn travel_of(direction: Direction, gap: Size, spans: [Span]) -> Int {
-  if spans.is_empty() { return 0 }
-  (first, last) = (spans[0], spans[spans.size - 1])
+pub spec fn travel_of<T: Owned>(direction: Direction, gap: Size, edits: [Edit<T>]) -> Int {
+  if edits.is_empty() { return 0 }
+  (first, last) = (edits[0].range(), edits[edits.size - 1].range())
   distance(gap, if direction == :forward { first } else { last })
-    + last.end
-    - first.start
-    - removed_by(spans)
+    + last.1
+    - first.0
+    - removed_by(edits)
 }
