@@ -5,22 +5,22 @@
 // Other items can't be overwritten that way, since a stored function can't run their cleanups.
 pub type Blanks<T: Owned> = copied(Copier<T>) | made_by(fn() -> T)
 
-pub type Copier<T: Owned> { make: fn(Size) -> List<T>, reset: fn(edit [T]) }
+pub type Copier<T: Owned> { extend: fn(edit List<T>, Size), reset: fn(edit [T]) }
 
 pub fn Blanks.copies_of<T: Owned + Copy + Equal>(blank: T) -> Blanks<T> {
-  :copied(Copier { make: make_copies(_, blank), reset: reset_to_copies(_, blank) })
+  :copied(Copier { extend: add_copies(_, _, blank), reset: reset_to_copies(_, blank) })
 }
 
-pub fn Blanks.list(self, count: Size) -> List<T> {
-  claim result.size == count
+// Adds `count` blanks to the end of the slots, with no spare capacity after them.
+pub fn Blanks.extend(self, edit slots: List<T>, count: Size) {
+  tested claim slots.size == old slots.size + count
+  tested claim identical(slots[..old slots.size], old slots)
 
-  blanks = match self {
-    :copied(copier) => copier.make(count)
-    :made_by(make_blank) => List.filled_by(count, _ => make_blank())
+  slots.reserve_exact(count)
+  match self {
+    :copied(copier) => copier.extend(edit slots, count)
+    :made_by(make_blank) => for _ in 0..count { slots.push(make_blank()) }
   }
-
-  if blanks.size != count { panic("made the wrong number of blanks") }
-  blanks
 }
 
 // Drops what the slots hold, so that a deleted item doesn't keep its memory or its resources.
@@ -31,6 +31,8 @@ pub fn Blanks.overwrite(self, edit slots: [T]) {
   }
 }
 
-fn make_copies<T: Owned + Copy>(count: Size, blank: T) -> List<T> { List.filled(count, blank) }
+fn add_copies<T: Owned + Copy>(edit slots: List<T>, count: Size, blank: T) {
+  slots.grow_by(count, blank)
+}
 
 fn reset_to_copies<T: Owned + Copy>(edit slots: [T], blank: T) { slots.fill(blank) }

@@ -23,8 +23,7 @@ pub fn GapArray.new(take items: List<T>, gap_size: Size, take blanks: Blanks<T>)
   claim result.gap_start == old items.size and result.gap_size() == gap_size and result.moved == 0
 
   gap_start = items.size
-  items.reserve_exact(gap_size)
-  items.append(blanks.list(gap_size))
+  blanks.extend(edit items, gap_size)
   GapArray { gap_start, gap_end: items.size, slots: items, blanks }
 }
 
@@ -118,17 +117,22 @@ pub fn GapArray.release_room(edit self) {
 // every item once, even if the allocator happens to resize the memory where it is.
 fn GapArray.resize_gap(edit self, gap_size: Size) {
   require gap_size > 0
-  claim identical(@items(), (old self).items()) and @gap_start == old @gap_start
-  claim @gap_size() == gap_size and @moved == old @moved + @size()
+  tested claim identical(@items(), (old self).items()) and @gap_start == old @gap_start
+  tested claim @gap_size() == gap_size and @moved == old @moved + @size()
 
   @moved += @size()
-  after = @slots.split_off(@gap_end)
-  @slots.truncate(@gap_start)
-  @slots.reserve_exact(gap_size + after.size)
-  @slots.append(@blanks.list(gap_size))
-  @gap_end = @slots.size
-  @slots.append(after)
-  @slots.shrink_to_fit()
+  new_gap_end = @gap_start + gap_size
+  if new_gap_end > @gap_end {
+    // The new slots start as a second gap at the end, which is moved back to join the first.
+    (added, after) = (new_gap_end - @gap_end, @slots.size - @gap_end)
+    @blanks.extend(edit @slots, added)
+    swap_across(edit @slots[@gap_end..], added, after, 0)
+    @gap_end = new_gap_end
+  } else {
+    old_gap_end = replace(edit @gap_end, new_gap_end)
+    @slots.remove_range(new_gap_end, old_gap_end)
+    @slots.shrink_to_fit()
+  }
 }
 
 inline fn GapArray.move_gap(edit self, to: Size) {
