@@ -1,5 +1,7 @@
 // The array and its gap. A position counts only items, and a slot is an index into the array.
 
+import hint
+
 import ./blanks { Blanks }
 import ./shifting { swap_across }
 import ./sizing
@@ -55,7 +57,7 @@ pub fn GapArray.into_list(take self) -> List<T> {
 
 // Brings the gap to the nearest point of the range, and widens it to cover the range. So the items
 // that are removed never move.
-pub fn GapArray.remove(edit self, start: Size, end: Size) {
+pub inline fn GapArray.remove(edit self, start: Size, end: Size) {
   require start <= end <= @size()
   claim identical(@items(), (old self).items()[..start] + (old self).items()[end..])
   claim @gap_start == start and @gap_size() == old @gap_size() + (end - start)
@@ -64,12 +66,18 @@ pub fn GapArray.remove(edit self, start: Size, end: Size) {
 
   @move_gap(@gap_start.clamp(start, end))
   new_gap_end = end + @gap_size()
-  if start < @gap_start { @blanks.overwrite(edit @slots[start..@gap_start]) }
-  if @gap_end < new_gap_end { @blanks.overwrite(edit @slots[@gap_end..new_gap_end]) }
+  if (start < @gap_start) & (@gap_start < end) {
+    @blanks.overwrite(edit @slots[start..@gap_start])
+    @blanks.overwrite(edit @slots[@gap_end..new_gap_end])
+  } else if start < end {
+    first = if start < @gap_start { start } else { @gap_end }
+    @blanks.overwrite(edit @slots[first..first + (end - start)])
+  }
+
   (@gap_start, @gap_end) = (start, new_gap_end)
 }
 
-pub fn GapArray.put_one_before_gap(edit self, take item: T) {
+pub inline fn GapArray.put_one_before_gap(edit self, take item: T) {
   require @gap_size() > 1
   claim @is_filled_from(old self, [old item]) and @gap_start == old @gap_start + 1
 
@@ -77,7 +85,7 @@ pub fn GapArray.put_one_before_gap(edit self, take item: T) {
   @gap_start += 1
 }
 
-pub fn GapArray.put_before_gap(edit self, take items: List<T>) {
+pub inline fn GapArray.put_before_gap(edit self, take items: List<T>) {
   require items.size < @gap_size()
   claim @is_filled_from(old self, old items) and @gap_start == old @gap_start + old items.size
 
@@ -85,7 +93,7 @@ pub fn GapArray.put_before_gap(edit self, take items: List<T>) {
   @gap_start += items.size
 }
 
-pub fn GapArray.put_after_gap(edit self, take items: List<T>) {
+pub inline fn GapArray.put_after_gap(edit self, take items: List<T>) {
   require items.size < @gap_size()
   claim @is_filled_from(old self, old items) and @gap_start == old @gap_start
 
@@ -120,6 +128,7 @@ fn GapArray.resize_gap(edit self, gap_size: Size) {
   tested claim identical(@items(), (old self).items()) and @gap_start == old @gap_start
   tested claim @gap_size() == gap_size and @moved == old @moved + @size()
 
+  hint.no_inline()
   @moved += @size()
   new_gap_end = @gap_start + gap_size
   if new_gap_end > @gap_end {

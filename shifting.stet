@@ -2,6 +2,8 @@
 //
 // Blanks are interchangeable, so it doesn't matter what order they're left in.
 
+import hint
+
 // With a smaller gap than this, rotating is faster than swapping a gap's worth at a time.
 const least_gap_to_swap = 32
 
@@ -30,6 +32,7 @@ fn swap_far<T>(edit slots: [T], gap: Size, from: Size, to: Size) {
   require gap > 0, from + gap <= slots.size, to + gap <= slots.size
   tested claim is_shifted(slots, old slots, gap, from, to)
 
+  hint.no_inline()
   if gap < least_gap_to_swap {
     edit passed = slots[min(from, to)..max(from, to) + gap]
     passed.rotate_left(if from < to { gap } else { from - to })
@@ -51,12 +54,14 @@ fn swap_far<T>(edit slots: [T], gap: Size, from: Size, to: Size) {
 // names its slots the other way round, so that stores come in pairs to one cache line, which a
 // processor can retire together.
 inline fn swap_runs<T>(edit slots: [T], a: Size, b: Size, count: Size) {
-  require a + count <= b, b + count <= slots.size
+  require a < b, a + count <= b, b + count <= slots.size
 
+  // An even count swaps a slot with itself, which costs less than a branch that can't be predicted.
+  odd = count & 1
+  slots.swap(a, if odd == 1 { b } else { a })
+  (left, right) = (a + odd, b + odd)
   for pair in 0..count / 2 {
-    slots.swap(a + 2 * pair, b + 2 * pair)
-    slots.swap(b + 2 * pair + 1, a + 2 * pair + 1)
+    slots.swap(left + 2 * pair, right + 2 * pair)
+    slots.swap(right + 2 * pair + 1, left + 2 * pair + 1)
   }
-
-  if count % 2 == 1 { slots.swap(a + count - 1, b + count - 1) }
 }
