@@ -1,14 +1,26 @@
 // Every slot of an array has to hold a value, so the gap is filled with blank ones.
 
 // Copying is done by stored functions, so that only the constructor has to know that T can be
-// copied. Each handles a whole run of slots, so for plain items it's as fast as filling memory.
-// Other items can't be overwritten that way, since a stored function can't run their cleanups.
+// copied. Two of them handle a whole run of slots, which for plain items is as fast as filling
+// memory. Other items can't be overwritten that way, since a stored function can't run their
+// cleanups.
 pub type Blanks<T: Owned> = copied(Copier<T>) | made_by(fn() -> T)
 
-pub type Copier<T: Owned> { extend: fn(edit List<T>, Size), reset: fn(edit [T]) }
+pub type Copier<T: Owned> { make: fn(()) -> T, extend: fn(edit List<T>, Size), reset: fn(edit [T]) }
 
 pub fn Blanks.copies_of<T: Owned + Copy + Equal>(blank: T) -> Blanks<T> {
-  :copied(Copier { extend: add_copies(_, _, blank), reset: reset_to_copies(_, blank) })
+  :copied(Copier {
+    make: copy_of(_, blank),
+    extend: add_copies(_, _, blank),
+    reset: reset_to_copies(_, blank),
+  })
+}
+
+pub inline fn Blanks.one(self) -> T {
+  match self {
+    :copied(copier) => copier.make(())
+    :made_by(make_blank) => make_blank()
+  }
 }
 
 // Adds `count` blanks to the end of the slots, with no spare capacity after them.
@@ -30,6 +42,8 @@ pub fn Blanks.overwrite(self, edit slots: [T]) {
     :made_by(make_blank) => for edit slot in slots { slot = make_blank() }
   }
 }
+
+fn copy_of<T: Owned + Copy>(_: (), blank: T) -> T { blank }
 
 fn add_copies<T: Owned + Copy>(edit slots: List<T>, count: Size, blank: T) {
   slots.grow_by(count, blank)

@@ -6,6 +6,9 @@ import ./blanks { Blanks }
 import ./shifting { swap_across }
 import ./sizing
 
+// The most items that are removed one at a time.
+const short_range = 8
+
 // The gap never closes, so every item that it passes changes its slot, and has to be counted.
 pub type GapArray<T: Owned> {
   slots: List<T>,
@@ -56,25 +59,28 @@ pub fn GapArray.into_list(take self) -> List<T> {
 }
 
 // Brings the gap to the nearest point of the range, and widens it to cover the range. So the items
-// that are removed never move.
-pub inline fn GapArray.remove(edit self, start: Size, end: Size) {
+// that are removed never move. Those of a short range are passed to `discard`, and those of a long
+// one are dropped where they are.
+pub inline fn GapArray.remove(edit self, start: Size, end: Size, discard: fn(take T)) {
   require start <= end <= @size()
-  claim identical(@items(), (old self).items()[..start] + (old self).items()[end..])
-  claim @gap_start == start and @gap_size() == old @gap_size() + (end - start)
-  claim @capacity() == old @capacity()
-  claim @moved == old @moved + max(0, max(start - old @gap_start, old @gap_start - end))
+  tested claim identical(@items(), (old self).items()[..start] + (old self).items()[end..])
+  tested claim @gap_start == start and @gap_size() == old @gap_size() + (end - start)
+  tested claim @capacity() == old @capacity()
+  tested claim @moved == old @moved + max(0, max(start - old @gap_start, old @gap_start - end))
 
   @move_gap(@gap_start.clamp(start, end))
-  new_gap_end = end + @gap_size()
-  if (start < @gap_start) & (@gap_start < end) {
+  gap_size = @gap_size()
+  if end - start <= short_range {
+    for at in start..end {
+      slot = if at < @gap_start { at } else { at + gap_size }
+      discard(replace(edit @slots[slot], @blanks.one()))
+    }
+  } else {
     @blanks.overwrite(edit @slots[start..@gap_start])
-    @blanks.overwrite(edit @slots[@gap_end..new_gap_end])
-  } else if start < end {
-    first = if start < @gap_start { start } else { @gap_end }
-    @blanks.overwrite(edit @slots[first..first + (end - start)])
+    @blanks.overwrite(edit @slots[@gap_end..end + gap_size])
   }
 
-  (@gap_start, @gap_end) = (start, new_gap_end)
+  (@gap_start, @gap_end) = (start, end + gap_size)
 }
 
 pub inline fn GapArray.put_one_before_gap(edit self, take item: T) {

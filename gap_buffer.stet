@@ -115,7 +115,7 @@ pub fn GapBuffer.insert(edit self, at: Int, take item: T) -> ignorable Int fails
   check_range(at, at, @size())
   moved_before = @moved()
   @array.make_room(1)
-  @array.remove(at, at)
+  @array.remove(at, at, drop)
   @array.put_one_before_gap(item)
   @moved() - moved_before
 }
@@ -158,7 +158,7 @@ pub fn GapBuffer.replace(edit self, start: Int, end: Int, take items: List<T>) -
   check_range(start, end, @size())
   moved_before = @moved()
   @array.make_room(items.size - (end - start))
-  @array.remove(start, end)
+  @array.remove(start, end, drop)
   @array.put_before_gap(items)
   @array.release_room()
   @moved() - moved_before
