@@ -3,7 +3,6 @@
 import hint
 
 import ./blanks { Blanks }
-import ./shifting { swap_across }
 import ./sizing
 
 // The most items that are removed one at a time.
@@ -59,8 +58,8 @@ pub fn GapArray.into_list(take self) -> List<T> {
 }
 
 // Brings the gap to the nearest point of the range, and widens it to cover the range. So the items
-// that are removed never move. Those of a short range are passed to `discard`, and those of a long
-// one are dropped where they are.
+// that are removed never move. Unless they're plain, those of a short range are passed to
+// `discard`, and those of a long one are dropped where they are.
 pub inline fn GapArray.remove(edit self, start: Size, end: Size, discard: fn(take T)) {
   require start <= end <= @size()
   tested claim identical(@items(), (old self).items()[..start] + (old self).items()[end..])
@@ -69,18 +68,20 @@ pub inline fn GapArray.remove(edit self, start: Size, end: Size, discard: fn(tak
   tested claim @moved == old @moved + max(0, max(start - old @gap_start, old @gap_start - end))
 
   @move_gap(@gap_start.clamp(start, end))
-  gap_size = @gap_size()
-  if end - start <= short_range {
-    for at in start..end {
-      slot = if at < @gap_start { at } else { at + gap_size }
-      discard(replace(edit @slots[slot], @blanks.one()))
+  new_gap_end = end + @gap_size()
+  if @blanks.are_needed() {
+    if end - start <= short_range {
+      for at in start..end {
+        slot = if at < @gap_start { at } else { at + @gap_size() }
+        discard(replace(edit @slots[slot], @blanks.one()))
+      }
+    } else {
+      @blanks.overwrite(edit @slots[start..@gap_start])
+      @blanks.overwrite(edit @slots[@gap_end..new_gap_end])
     }
-  } else {
-    @blanks.overwrite(edit @slots[start..@gap_start])
-    @blanks.overwrite(edit @slots[@gap_end..end + gap_size])
   }
 
-  (@gap_start, @gap_end) = (start, end + gap_size)
+  (@gap_start, @gap_end) = (start, new_gap_end)
 }
 
 pub inline fn GapArray.put_one_before_gap(edit self, take item: T) {
@@ -141,7 +142,7 @@ fn GapArray.resize_gap(edit self, gap_size: Size) {
     // The new slots start as a second gap at the end, which is moved back to join the first.
     (added, after) = (new_gap_end - @gap_end, @slots.size - @gap_end)
     @blanks.extend(edit @slots, added)
-    swap_across(edit @slots[@gap_end..], added, after, 0)
+    @blanks.shift(edit @slots[@gap_end..], added, after, 0)
     @gap_end = new_gap_end
   } else {
     old_gap_end = replace(edit @gap_end, new_gap_end)
@@ -156,7 +157,7 @@ inline fn GapArray.move_gap(edit self, to: Size) {
   tested claim @gap_start == to and @moved == old @moved + (to - old @gap_start).abs()
 
   gap_size = @gap_size()
-  swap_across(edit @slots, gap_size, @gap_start, to)
+  @blanks.shift(edit @slots, gap_size, @gap_start, to)
   @moved += (to - @gap_start).abs()
   (@gap_start, @gap_end) = (to, to + gap_size)
 }

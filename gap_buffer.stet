@@ -34,6 +34,12 @@ pub fn GapBuffer.new<T: Owned + Copy + Equal>(take items: List<T>, blank: T) -> 
   with_blanks(items, Blanks.copies_of(blank))
 }
 
+// Like `new`, and faster, for items that own no memory, such as numbers, Chars and small records of
+// them. They're copied across the gap in bulk, and a removed one isn't wiped from it.
+pub fn GapBuffer.new_plain<T: Plain + Equal>(take items: List<T>, blank: T) -> GapBuffer<T> {
+  with_blanks(items, Blanks.plain(blank))
+}
+
 // Like `new`, for items that can't be copied or compared. It calls `make_blank` for each empty
 // slot.
 pub fn GapBuffer.new_by(take items: List<T>, take make_blank: fn() -> T) -> GapBuffer<T> {

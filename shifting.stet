@@ -22,6 +22,30 @@ pub inline fn swap_across<T>(edit slots: [T], gap: Size, from: Size, to: Size) {
   }
 }
 
+// Copying a fixed number of slots needs no branch on a move's length, so a short move copies a
+// whole block. The shortest don't, since that would be wasteful if the items are large.
+const block = 64
+const least_for_block = 4
+
+// Like `swap_across`, for items that own nothing. Copies of them are left in the gap.
+pub inline fn copy_across<T: Plain>(edit slots: [T], gap: Size, from: Size, to: Size) {
+  require gap > 0, from + gap <= slots.size, to + gap <= slots.size
+  tested claim is_shifted(slots, old slots, gap, from, to)
+
+  count = (to - from).abs()
+  has_room = gap >= block and from >= block and from + gap + block <= slots.size
+  if least_for_block <= count <= block and has_room {
+    // The slots that are copied beyond `count` land in the gap.
+    source = if from < to { from + gap } else { from - block }
+    target = if from < to { from } else { from + gap - block }
+    slots.copy_items(source, target, block)
+  } else if count > 0 {
+    source = if from < to { from + gap } else { to }
+    target = if from < to { from } else { to + gap }
+    slots.copy_items(source, target, count)
+  }
+}
+
 // The items are in the same order, with the gap at `to` instead of `from`.
 pub spec fn is_shifted<T: Exact>(slots: [T], before: [T], gap: Size, from: Size, to: Size) -> Bool {
   slots.size == before.size

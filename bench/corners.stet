@@ -25,6 +25,11 @@ fn corners<T: Owned + Copy>(name: Str, item: T, new_buffer: fn(take List<T>) -> 
     buffer.replace(at, at + 1, [item])
   })
 
+  time("overtyping every sixth item", 1_000_000, i => {
+    at = 6 * i % 9000
+    buffer.replace(at, at + 1, [item])
+  })
+
   var rng = random.new(1), places = List.filled_by(8, i => 5000 + 3 * i)
   time("a shuffled batch of 8", 300_000, _ => {
     rng.shuffle(edit places)
@@ -38,6 +43,8 @@ fn corners<T: Owned + Copy>(name: Str, item: T, new_buffer: fn(take List<T>) -> 
 fn main() {
   wide = [7; 32]
   corners<u8>("bytes", 'x', items => GapBuffer.new(items, 0))
+  corners<u8>("plain bytes", 'x', items => GapBuffer.new_plain(items, 0))
   corners<Text>("lines", "a line", items => GapBuffer.new(items, ""))
   corners("items of 256 bytes", wide, items => GapBuffer.new(items, wide))
+  corners("plain items of 256 bytes", wide, items => GapBuffer.new_plain(items, wide))
 }

@@ -1,7 +1,7 @@
 // Times long editing sessions on a text, a file of lines and a pattern of steps.
 //
-// Pass "bytes", "lines" or "steps" to run just those. Times go to standard error, and standard
-// output has digests of every answer, so that two builds can be compared.
+// Pass the names of sessions to run just those. Times go to standard error, and standard output has
+// digests of every answer, so that two builds can be compared.
 
 import gap_buffer { Edit, GapBuffer }
 import random { Rng }
@@ -129,9 +129,9 @@ fn time<E>(edit spent: [Duration], part: Part, work: fn() fails E) fails E {
   spent[Int(part)] += Clock.monotonic() - start
 }
 
-fn run<T: Sample>(name: Str, size: Size, blank: T) {
+fn run<T: Sample>(name: Str, size: Size, new_buffer: fn(take List<T>) -> GapBuffer<T>) {
   items = List.filled_by(size, i => T.sample(u8.wrap(i * 7)))
-  var session = Session { buffer: GapBuffer.new(items, blank), rng: random.new(1) }
+  var session = Session { buffer: new_buffer(items), rng: random.new(1) }
   var spent = List.filled(Part.all.size, 0s)
   for leg in 1..=legs {
     time(edit spent, :jumps, () => session.jump())
@@ -162,9 +162,19 @@ fn run<T: Sample>(name: Str, size: Size, blank: T) {
   Log.line("{name}: {spent.sum().ms()} ms: {parts}")
 }
 
+const all_sessions: List<Text> = ["bytes", "plain-bytes", "lines", "steps", "plain-steps"]
+
 fn main() {
   names = Env.args().map(arg => "{arg}")
-  if names.is_empty() or names.has("bytes") { run<u8>("bytes", 10_000_000, 0) }
-  if names.is_empty() or names.has("lines") { run<Text>("lines", 1_000_000, "") }
-  if names.is_empty() or names.has("steps") { run<Step>("steps", 100_000, Step.sample(0)) }
+  rest = Step.sample(0)
+  for name in if names.is_empty() { all_sessions } else { names } {
+    match name {
+      "bytes" => run<u8>(name, 10_000_000, items => GapBuffer.new(items, 0))
+      "plain-bytes" => run<u8>(name, 10_000_000, items => GapBuffer.new_plain(items, 0))
+      "lines" => run<Text>(name, 1_000_000, items => GapBuffer.new(items, ""))
+      "steps" => run<Step>(name, 100_000, items => GapBuffer.new(items, rest))
+      "plain-steps" => run<Step>(name, 100_000, items => GapBuffer.new_plain(items, rest))
+      else => Log.line("there's no session called {name}")
+    }
+  }
 }

@@ -137,3 +137,8 @@ test "sessions on lines agree with the plain version" (seed: Int) {
 test "sessions on steps agree with the plain version" (seed: Int) {
   play(seed, step_of, items => GapBuffer.new_by(items, no_step))
 }
+
+test "sessions on buffers of plain items agree with the plain version" (seed: Int) {
+  play(seed, byte_of, items => GapBuffer.new_plain(items, 0))
+  play(seed, step_of, items => GapBuffer.new_plain(items, no_step()))
+}

@@ -74,3 +74,25 @@ test "every range and item reads back, wherever the gap is" {
 
   expect buffer.gap_position() == gap and buffer.into_list() == model
 }
+
+// Short moves of plain items copy 64 slots at once, and gaps of 32 or more are swapped in rounds.
+test "a move keeps the items, near either end and however narrow the gap is" {
+  model = List.filled_by(200, i => i)
+  var start = if each(true, false) {
+    GapBuffer.new_plain(model, blank)
+  } else {
+    GapBuffer.new(model, blank)
+  }
+
+  gap_size = each(1, 31, 32, 63, 64, 65)
+  start.insert_all(200, List.filled_by(start.capacity() - 200 - gap_size, i => 200 + i))
+  (size, items) = (start.size(), start.list())
+  from = each(0, 63, 64, size - 64, size - 63, size)
+  start.insert_all(from, [])
+  for distance in [-150, -65, -64, -33, -4, -3, 3, 4, 33, 64, 65, 150] {
+    var buffer = copy start
+    to = (from + distance).clamp(0, size)
+    expect buffer.insert_all(to, []) == (to - from).abs()
+    expect buffer.slices(0, size) == (items[..to], items[to..])
+  }
+}
