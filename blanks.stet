@@ -1,35 +1,35 @@
 // Every slot of an array has to hold a value, so the gap is filled with blank ones.
 
-import ./shifting { copy_across, is_shifted, swap_across }
+import ./shifting { copy_across, is_shifted, swap_across, swap_across_shared }
 
 // Copying is done by stored functions, so that only the constructor has to know that T can be
-// copied. Other items can't be overwritten that way, since a stored function can't run their
-// cleanups.
-//
-// Plain items own nothing, so any of them will do as a blank. Their gap is left `stale`, with
-// whatever was last there, and the function that's stored moves it by copying.
-pub type Blanks<T: Owned> =
-  | copied(Copier<T>)
-  | made_by(fn() -> T)
-  | stale(Copier<T>, fn(edit [T], Size, Size, Size))
+// copied. Other items can't be handled that way, since a stored function can't run their cleanups.
+pub type Blanks<T: Owned> = copied(Copier<T>) | made_by(fn() -> T)
 
 // `extend` and `reset` handle a whole run of slots, which can be as fast as filling memory.
-pub type Copier<T: Owned> { make: fn(()) -> T, extend: fn(edit List<T>, Size), reset: fn(edit [T]) }
+pub type Copier<T: Owned> {
+  make: fn(()) -> T,
+  extend: fn(edit List<T>, Size),
+  reset: fn(edit [T]),
+  shift: fn(edit [T], Size, Size, Size),
+  is_plain: Bool,
+}
 
+// A stored function can hold the blank, so these items needn't stay on one thread.
 pub fn Blanks.copies_of<T: Owned + Copy + Equal>(blank: T) -> Blanks<T> {
-  :copied(copier_of(blank))
+  :copied(copier_of(blank, swap_across_shared, is_plain: false))
 }
 
 pub fn Blanks.plain<T: Plain + Equal>(blank: T) -> Blanks<T> {
-  :stale(copier_of(blank), copy_across)
+  :copied(copier_of(blank, copy_across, is_plain: true))
 }
 
-// Whether the slots of removed items have to be given blanks.
-pub inline fn Blanks.are_needed(self) -> Bool { self is not :stale(_, _) }
+// Whether removed items have to give way to blanks. Plain ones own nothing, so they can stay.
+pub inline fn Blanks.are_needed(self) -> Bool { not (self is :copied(copier) and copier.is_plain) }
 
 pub inline fn Blanks.one(self) -> T {
   match self {
-    :copied(copier) | :stale(copier, _) => copier.make(())
+    :copied(copier) => copier.make(())
     :made_by(make_blank) => make_blank()
   }
 }
@@ -41,7 +41,7 @@ pub fn Blanks.extend(self, edit slots: List<T>, count: Size) {
 
   slots.reserve_exact(count)
   match self {
-    :copied(copier) | :stale(copier, _) => copier.extend(edit slots, count)
+    :copied(copier) => copier.extend(edit slots, count)
     :made_by(make_blank) => for _ in 0..count { slots.push(make_blank()) }
   }
 }
@@ -49,7 +49,7 @@ pub fn Blanks.extend(self, edit slots: List<T>, count: Size) {
 // Drops what the slots hold, so that a deleted item doesn't keep its memory or its resources.
 pub fn Blanks.overwrite(self, edit slots: [T]) {
   match self {
-    :copied(copier) | :stale(copier, _) => copier.reset(edit slots)
+    :copied(copier) => copier.reset(edit slots)
     :made_by(make_blank) => for edit slot in slots { slot = make_blank() }
   }
 }
@@ -60,16 +60,22 @@ pub inline fn Blanks.shift(self, edit slots: [T], gap: Size, from: Size, to: Siz
   tested claim is_shifted(slots, old slots, gap, from, to)
 
   match self {
-    :stale(_, shift_by_copying) => shift_by_copying(edit slots, gap, from, to)
-    :copied(_) | :made_by(_) => swap_across(edit slots, gap, from, to)
+    :copied(copier) => copier.shift(edit slots, gap, from, to)
+    :made_by(_) => swap_across(edit slots, gap, from, to)
   }
 }
 
-fn copier_of<T: Owned + Copy + Equal>(blank: T) -> Copier<T> {
+fn copier_of<T: Owned + Copy + Equal>(
+  blank: T,
+  take shift: fn(edit [T], Size, Size, Size),
+  is_plain: Bool,
+) -> Copier<T> {
   Copier {
     make: copy_of(_, blank),
     extend: add_copies(_, _, blank),
     reset: reset_to_copies(_, blank),
+    shift,
+    is_plain,
   }
 }
 

@@ -3,6 +3,7 @@
 import hint
 
 import ./blanks { Blanks }
+import ./shifting { swap_items }
 import ./sizing
 
 // The most items that are removed one at a time.
@@ -160,11 +161,4 @@ inline fn GapArray.move_gap(edit self, to: Size) {
   @blanks.shift(edit @slots, gap_size, @gap_start, to)
   @moved += (to - @gap_start).abs()
   (@gap_start, @gap_end) = (to, to + gap_size)
-}
-
-fn swap_items<T>(edit a: [T], edit b: [T]) {
-  require a.size == b.size
-  claim identical(a, old b) and identical(b, old a)
-
-  for i in 0..a.size { swap(edit a[i], edit b[i]) }
 }

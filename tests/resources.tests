@@ -1,6 +1,7 @@
 // Items that can't be copied, and that release something when they're dropped.
 
 import gap_buffer { GapBuffer }
+import io
 
 port Synth {
   release(note: Int)
@@ -23,4 +24,11 @@ test "an item is dropped as soon as it's removed, and never by a move or a resiz
   voices.apply([:replace(100, 101, [voice(200)]), :delete(101, 199), :delete(0, 100)])
   expect released() == List.filled_by(200, i => i)
   expect voices.size() == 1 and voices.capacity() == 17
+}
+
+fn no_file() -> io.Reader? { none }
+
+test "it holds items that have to stay on one thread" {
+  var files = GapBuffer.new_by([no_file()], no_file)
+  expect files.insert(0, none) == 1
 }

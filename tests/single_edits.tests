@@ -96,3 +96,19 @@ test "a move keeps the items, near either end and however narrow the gap is" {
     expect buffer.slices(0, size) == (items[..to], items[to..])
   }
 }
+
+test "moves and resizes that are long enough to be shared among cores keep the items" {
+  var model = List.filled_by(400_000, i => i)
+  var buffer = if each(true, false) {
+    GapBuffer.new_plain(model, blank)
+  } else {
+    GapBuffer.new(model, blank)
+  }
+
+  for (at, added) in [(7, 1), (399_000, 1), (200_000, 1), (1000, 250_000)] {
+    items = List.filled_by(added, i => -2 - i)
+    buffer.insert_all(at, items)
+    model.replace_range(at, at, items)
+    expect buffer.list() == model
+  }
+}
