@@ -45,8 +45,8 @@ spec fn parked_at<T: Owned>(direction: Direction, edits: [Edit<T>]) -> Int {
 fn sweep_forward<T: Owned>(edit array: GapArray<T>, take batch: List<Edit<T>>) {
   var bin = Bin<T>.new()
   var shift = 0  // How far the edits so far have pushed the later positions.
-  for change in take batch {
-    (start, end, items) = change.into_parts()
+  for edit change in batch {
+    (start, end, items) = replace(edit change, :delete(0, 0)).into_parts()
     array.remove(start + shift, end + shift, (take item) => bin.add(item))
     shift += items.size - (end - start)
     array.put_before_gap(items)
