@@ -1,5 +1,7 @@
 // What a batch asks for, and whether that's allowed.
 
+import ./sorting { sorted_indexes }
+
 // One edit of a batch. Its positions refer to the list as it was before the batch.
 pub type Edit<T: Owned> =
   | insert(Int, List<T>)        // at, items
@@ -21,9 +23,6 @@ Overlap is Shown {
   fn text(self) -> Text { "edits {@first} and {@second} of the batch overlap" }
 }
 
-// The range of the edit at `index` in a batch.
-pub data Span { start: Size, end: Size, index: Size } where start <= end
-
 pub fn check_range(start: Int, end: Int, size: Size) fails OutOfRange {
   if not (0 <= start <= end <= size) { fail OutOfRange { start, end, size } }
 }
@@ -31,64 +30,59 @@ pub fn check_range(start: Int, end: Int, size: Size) fails OutOfRange {
 // Checks a batch for a list of `size` items, and lists its edits from left to right.
 pub fn sort_edits<T: Owned>(edit edits: List<Edit<T>>, size: Size) fails OutOfRange | Overlap {
   tested claim succeeds == is_allowed(old edits, size)
-  tested claim if ordered_spans(old edits, size) returns spans {
-    identical(edits, listed_by(spans, old edits)) and is_in_order(edits, size)
+  tested claim if order_of(old edits, size) returns order {
+    identical(edits, listed_by(order, old edits)) and is_in_order(edits, size)
   }
 
-  spans = ordered_spans(edits, size)
-  edits = spans.map(span => replace(edit edits[span.index], :delete(0, 0)))
+  if is_listed_backward(edits, size) {
+    edits.reverse()
+  } else {
+    edits = order_of(edits, size).map(index => replace(edit edits[index], :delete(0, 0)))
+  }
 }
 
-// Checks a batch for a list of `size` items, and returns its ranges from left to right.
-pub fn ordered_spans<T: Owned>(edits: [Edit<T>], size: Size) -> List<Span>
-    fails OutOfRange | Overlap {
-  claim succeeds == is_allowed(edits, size)
-  claim if succeeds { is_order_of(result, edits) and are_apart(result, size) }
+// Whether reversing the batch would put it in order. That would also reverse two inserts at one
+// position, so they're ruled out.
+fn is_listed_backward<T: Owned>(edits: [Edit<T>], size: Size) -> Bool {
+  var (right_start, right_end) = (Int(size), size + 1)
+  for change in edits {
+    (start, end) = change.range()
+    if not (0 <= start <= end <= right_start) or start == right_end { return false }
+    (right_start, right_end) = (start, end)
+  }
 
-  var spans = List<Span>()
-  spans.reserve_exact(edits.size)
-  for index, change in edits {
-    invariant spans.size == index
-    invariant every i, span in spans {
-      span.index == i and span.end <= size and span.describes(edits)
-    }
+  true
+}
 
+// Checks a batch for a list of `size` items, and returns its edits' indexes from left to right.
+pub fn order_of<T: Owned>(edits: [Edit<T>], size: Size) -> List<Int> fails OutOfRange | Overlap {
+  tested claim succeeds == is_allowed(edits, size)
+  tested claim if succeeds {
+    is_order_of(result, edits) and is_in_order(listed_by(result, edits), size)
+  }
+
+  var ranks = List<Int>()
+  ranks.reserve_exact(edits.size)
+  for change in edits {
     (start, end) = change.range()
     check_range(start, end, size)
-    spans.push(Span { start, end, index })
+    ranks.push(rank(start, end))
   }
 
-  if not spans.is_sorted_by(rank) { spans.sort_by_int(rank) }
-  prove every span in spans { span.end <= size and span.describes(edits) }
-  prove every j in 0..spans.size {
-    every i in 0..j { spans[i].index != spans[j].index }
-  }
-
-  prove every j in 0..spans.size {
-    every i in 0..j { rank(spans[i]) <= rank(spans[j]) }
-  }
-
-  prove every index in 0..edits.size {
-    any span in spans { span.index == index }
-  }
-
-  for i in 1..spans.size {
-    invariant every b in 0..min(i, spans.size) {
-      every a in 0..b { spans[a].end <= spans[b].start }
-    }
-
-    (left, right) = (spans[i - 1], spans[i])
-    if left.end > right.start {
-      fail Overlap { first: min(left.index, right.index), second: max(left.index, right.index) }
+  order = sorted_indexes(ranks, rank(size, size))
+  for i in 1..order.size {
+    (left, right) = (order[i - 1], order[i])
+    if edits[left].range().1 > edits[right].range().0 {
+      fail Overlap { first: min(left, right), second: max(left, right) }
     }
   }
 
-  spans
+  order
 }
 
 // An insert comes before a range that starts at its position. Inserts at one position tie, and the
 // sort keeps those in the batch's order.
-fn rank(span: Span) -> Int { 2 * span.start + Int(span.start < span.end) }
+fn rank(start: Int, end: Int) -> Int { 2 * start + Int(start < end) }
 
 internal fn Edit.range(self) -> (Int, Int) {
   match self {
@@ -133,32 +127,21 @@ pub spec fn is_allowed<T: Owned>(edits: [Edit<T>], size: Int) -> Bool {
 
 spec fn overlap(a: (Int, Int), b: (Int, Int)) -> Bool { a.0 < b.1 and b.0 < a.1 }
 
-// There's one span for each edit, and inserts at one position are in the batch's order.
-pub spec fn is_order_of<T: Owned>(spans: [Span], edits: [Edit<T>]) -> Bool {
-  spans.size == edits.size
-    and (every span in spans { span.describes(edits) })
-    and every j in 0..spans.size {
+// Each edit is named once, and inserts at one position are in the batch's order.
+pub spec fn is_order_of<T: Owned>(order: [Int], edits: [Edit<T>]) -> Bool {
+  order.size == edits.size
+    and (every index in order { 0 <= index < edits.size })
+    and every j in 0..order.size {
       every i in 0..j {
-        spans[i].index != spans[j].index
-          and if spans[i].start == spans[j].end { spans[i].index < spans[j].index }
+        order[i] != order[j]
+          and if edits[order[i]].range().0 == edits[order[j]].range().1 { order[i] < order[j] }
       }
     }
 }
 
-pub spec fn Span.describes<T: Owned>(self, edits: [Edit<T>]) -> Bool {
-  @index < edits.size and edits[@index].range().0 == @start and edits[@index].range().1 == @end
-}
-
-// The spans run from left to right without overlapping, within a list of `size` items.
-pub spec fn are_apart(spans: [Span], size: Int) -> Bool {
-  every j in 0..spans.size {
-    spans[j].end <= size and every i in 0..j { spans[i].end <= spans[j].start }
-  }
-}
-
-// The edits in the spans' order.
-pub spec fn listed_by<T: Owned>(spans: [Span], edits: [Edit<T>]) -> [Edit<T>] {
-  spans.map(span => edits.get(span.index) else :delete(0, 0))
+// The edits with these indexes.
+pub spec fn listed_by<T: Owned>(order: [Int], edits: [Edit<T>]) -> [Edit<T>] {
+  order.map(index => edits.get(index) else :delete(0, 0))
 }
 
 // The edits are listed from left to right without overlapping, within a list of `size` items.

@@ -7,7 +7,7 @@
 pub module
 
 import ./blanks { Blanks }
-import ./edits { check_range, is_allowed, last_to_first, listed_by, ordered_spans, sort_edits }
+import ./edits { check_range, is_allowed, last_to_first, listed_by, order_of, sort_edits }
 import ./gap_array { GapArray }
 import ./planning { cheaper_plan, plan_for, survey_of }
 import ./sizing
@@ -198,15 +198,15 @@ pub fn GapBuffer.apply(edit self, take batch: List<Edit<T>>) -> ignorable Sweep
     fails OutOfRange | Overlap {
   tested claim succeeds == is_allowed(old batch, old @size())
   tested claim if fails { identical(self, old self) }
-  tested claim if ordered_spans(old batch, old @size()) returns spans {
-    identical(@items(), last_to_first((old self).items(), listed_by(spans, old batch)))
+  tested claim if order_of(old batch, old @size()) returns order {
+    identical(@items(), last_to_first((old self).items(), listed_by(order, old batch)))
   }
 
   tested claim if succeeds { @moved() == old @moved() + result.moved }
   tested claim if succeeds
-      and ordered_spans(old batch, old @size()) returns spans
-      and not spans.is_empty()
-      and survey_of(listed_by(spans, old batch), old @size()) is some(survey) {
+      and order_of(old batch, old @size()) returns order
+      and not order.is_empty()
+      and survey_of(listed_by(order, old batch), old @size()) is some(survey) {
     forward = plan_for(:forward, layout_of((old self).array), survey).cost
     backward = plan_for(:backward, layout_of((old self).array), survey).cost
     result.moved == min(forward, backward)
@@ -230,5 +230,5 @@ pub fn GapBuffer.check(self, batch: [Edit<T>]) fails OutOfRange | Overlap {
   tested claim succeeds == is_allowed(batch, @size())
 
   if batch.is_empty() or survey_of(batch, @size()) is not none { return }
-  _ = ordered_spans(batch, @size())
+  _ = order_of(batch, @size())
 }

@@ -43,7 +43,7 @@ spec fn parked_at<T: Owned>(direction: Direction, edits: [Edit<T>]) -> Int {
 }
 
 fn sweep_forward<T: Owned>(edit array: GapArray<T>, take batch: List<Edit<T>>) {
-  var bin = Bin<T>.new()
+  var bin = Bin<T> {}
   var shift = 0  // How far the edits so far have pushed the later positions.
   for edit change in batch {
     (start, end, items) = replace(edit change, :delete(0, 0)).into_parts()
@@ -56,7 +56,7 @@ fn sweep_forward<T: Owned>(edit array: GapArray<T>, take batch: List<Edit<T>>) {
 // New items go behind the gap, so that it never has to pass them. The leftmost edit's go before it,
 // where a single edit would have left them.
 fn sweep_backward<T: Owned>(edit array: GapArray<T>, take batch: List<Edit<T>>) {
-  var bin = Bin<T>.new()
+  var bin = Bin<T> {}
   while batch.pop() is some(change) {
     (start, end, items) = change.into_parts()
     array.remove(start, end, (take item) => bin.add(item))
@@ -67,17 +67,15 @@ fn sweep_backward<T: Owned>(edit array: GapArray<T>, take batch: List<Edit<T>>) 
 // Holds removed items, so that they can be dropped several at a time. Freeing an old item's memory
 // usually misses the cache. Misses in a row overlap, but each one in mid-sweep would hold up all of
 // the swaps behind it.
-type Bin<T: Owned> { items: List<T> }
+type Bin<T: Owned> { items: List<T> = [] }
 
 const bin_size = 64
 
-fn Bin.new() -> Bin<T> {
-  var items = List<T>()
-  items.reserve_exact(bin_size)
-  Bin { items }
-}
-
 inline fn Bin.add(edit self, take item: T) {
-  if @items.size == bin_size { @items.clear() }
+  if @items.size % bin_size == 0 {
+    @items.clear()
+    @items.reserve_exact(bin_size)
+  }
+
   @items.push(item)
 }

@@ -21,6 +21,16 @@ test "edits may touch, and inserts at one position keep their order" {
   expect after_batch("abc", [:insert(2, ")"), :replace(1, 2, "B"), :insert(1, "(")]) == "a(B)c"
 }
 
+test "a batch may be listed backward, and its inserts at one position still keep their order" {
+  expect after_batch("abc", [:insert(3, ">"), :replace(1, 3, "X"), :insert(1, "<")]) == "a<X>"
+  expect after_batch("abc", [:insert(3, "1"), :insert(3, "2"), :delete(0, 1)]) == "bc12"
+  expect after_batch("abc", [:delete(2, 4), :delete(0, 1)]) fails OutOfRange {
+    start: 2,
+    end: 4,
+    size: 3,
+  }
+}
+
 test "a sweep asks for no more room than it needs, in either direction" {
   // The gap has 21 slots, and one has to stay empty.
   (gap, extra, capacity) = each((0, 0, 31), (10, 0, 31), (0, 1, 62), (10, 1, 62))

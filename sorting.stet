@@ -1,0 +1,41 @@
+// Finds the order that would sort a list of numbers.
+
+import sorted/numbers
+
+// A key and its index can share one Int, if both are below this.
+const packing = 1 << 31
+
+// Returns the keys' indexes, from the lowest key to the highest. Equal keys keep their order.
+pub fn sorted_indexes(take keys: List<Int>, highest: Int) -> List<Int> {
+  proved require every key in keys { 0 <= key <= highest }
+  tested claim is_sorting_of(result, old keys)
+
+  if highest >= packing or keys.size > packing {
+    var indexes = List.filled_by(keys.size, index => index)
+    indexes.sort_by_int(index => keys[index])
+    return indexes
+  }
+
+  // Bare numbers can be sorted in place, with vector instructions.
+  for index, edit key in keys { key = key * packing + index }
+  numbers.sort_ints(edit keys)
+  for edit key in keys { key %= packing }
+  keys
+}
+
+pub spec fn is_sorting_of(indexes: [Int], keys: [Int]) -> Bool {
+  indexes.size == keys.size
+    and (every index in indexes { 0 <= index < keys.size })
+    and every j in 0..indexes.size {
+      every i in 0..j {
+        (keys[indexes[i]], indexes[i]) < (keys[indexes[j]], indexes[j])
+      }
+    }
+}
+
+test "keys are sorted the same way whether or not they can be packed" (small: List<u8>) {
+  scale = each(1, (packing - 1) / 255, packing / 255 + 1, 1 << 50)
+  keys = small.map(key => Int(key) * scale)
+  expect sorted_indexes(keys, 255 * scale)
+    == List.filled_by(keys.size, i => i).sorted_by(i => keys[i])
+}
