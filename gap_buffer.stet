@@ -110,7 +110,7 @@ pub fn GapBuffer.into_list(take self) -> List<T> {
 }
 
 // Inserts one item, and leaves the gap after it.
-pub fn GapBuffer.insert(edit self, at: Int, take item: T) -> ignorable Int fails OutOfRange {
+pub inline fn GapBuffer.insert(edit self, at: Int, take item: T) -> ignorable Int fails OutOfRange {
   claim succeeds == (0 <= at <= old @size())
   claim if succeeds {
     @is_edit_of(old self, at, at, [old item], result)
@@ -140,7 +140,7 @@ pub fn GapBuffer.insert_all(edit self, at: Int, take items: List<T>) -> ignorabl
 }
 
 // Drops the items in the range, and leaves the gap where they were.
-pub fn GapBuffer.delete(edit self, start: Int, end: Int) -> ignorable Int fails OutOfRange {
+pub inline fn GapBuffer.delete(edit self, start: Int, end: Int) -> ignorable Int fails OutOfRange {
   claim succeeds == (0 <= start <= end <= old @size())
   claim if succeeds {
     @is_edit_of(old self, start, end, [], result)
@@ -152,8 +152,12 @@ pub fn GapBuffer.delete(edit self, start: Int, end: Int) -> ignorable Int fails 
 }
 
 // Puts any number of items in place of those in the range, and leaves the gap after them.
-pub fn GapBuffer.replace(edit self, start: Int, end: Int, take items: List<T>) -> ignorable Int
-    fails OutOfRange {
+pub inline fn GapBuffer.replace(
+  edit self,
+  start: Int,
+  end: Int,
+  take items: List<T>,
+) -> ignorable Int fails OutOfRange {
   claim succeeds == (0 <= start <= end <= old @size())
   claim if succeeds {
     @is_edit_of(old self, start, end, old items, result)
