@@ -1,5 +1,7 @@
 // What a batch asks for, and whether that's allowed.
 
+part proofs/edits
+
 import ./sorting { sorted_indexes }
 
 // One edit of a batch. Its positions refer to the list as it was before the batch.
@@ -29,23 +31,43 @@ pub fn check_range(start: Int, end: Int, size: Size) fails OutOfRange {
 
 // Checks a batch for a list of `size` items, and lists its edits from left to right.
 pub fn sort_edits<T: Owned>(edit edits: List<Edit<T>>, size: Size) fails OutOfRange | Overlap {
-  tested claim succeeds == is_allowed(old edits, size)
-  tested claim if order_of(old edits, size) returns order {
-    identical(edits, listed_by(order, old edits)) and is_in_order(edits, size)
+  claim succeeds == is_allowed(old edits, size)
+  claim if order_of(old edits, size) returns indexes {
+    identical(edits, listed_by(indexes, old edits)) and is_in_order(edits, size)
   }
 
   if is_listed_backward(edits, size) {
     edits.reverse()
-  } else {
-    edits = order_of(edits, size).map(index => replace(edit edits[index], :delete(0, 0)))
+    return
   }
+
+  order = order_of(edits, size)
+  var sorted = List<Edit<T>>()
+  sorted.reserve_exact(order.size)
+  for done, index in order {
+    invariant edits.size == order.size and sorted.size == done
+    invariant every i in 0..order.size {
+      identical(if i < done { sorted[i] } else { edits[order[i]] }, (old edits)[order[i]])
+    }
+
+    sorted.push(replace(edit edits[index], :delete(0, 0)))
+  }
+
+  edits = sorted
 }
 
 // Whether reversing the batch would put it in order. That would also reverse two inserts at one
 // position, so they're ruled out.
 fn is_listed_backward<T: Owned>(edits: [Edit<T>], size: Size) -> Bool {
+  claim if result { is_backward(edits, size) }
+
   var (right_start, right_end) = (Int(size), size + 1)
-  for change in edits {
+  for done, change in edits {
+    invariant is_backward(edits[..done], size) and right_start <= size
+    invariant every i in 0..done {
+      right_start <= edits[i].range().0 and right_end <= edits[i].range().1
+    }
+
     (start, end) = change.range()
     if not (0 <= start <= end <= right_start) or start == right_end { return false }
     (right_start, right_end) = (start, end)
@@ -56,27 +78,44 @@ fn is_listed_backward<T: Owned>(edits: [Edit<T>], size: Size) -> Bool {
 
 // Checks a batch for a list of `size` items, and returns its edits' indexes from left to right.
 pub fn order_of<T: Owned>(edits: [Edit<T>], size: Size) -> List<Int> fails OutOfRange | Overlap {
-  tested claim succeeds == is_allowed(edits, size)
-  tested claim if succeeds {
+  claim succeeds == is_allowed(edits, size)
+  claim if succeeds {
     is_order_of(result, edits) and is_in_order(listed_by(result, edits), size)
+  }
+
+  claim if succeeds and is_in_order(edits, size) { identical(listed_by(result, edits), edits) }
+  claim if succeeds and is_backward(edits, size) {
+    identical(listed_by(result, edits), edits.reversed())
   }
 
   var ranks = List<Int>()
   ranks.reserve_exact(edits.size)
-  for change in edits {
+  for done, change in edits {
+    invariant ranks.size == done
+    invariant every i in 0..done {
+      (from, to) = edits[i].range()
+      0 <= from <= to <= size and ranks[i] == rank(from, to)
+    }
+
     (start, end) = change.range()
     check_range(start, end, size)
     ranks.push(rank(start, end))
   }
 
   order = sorted_indexes(ranks, rank(size, size))
+  prove is_order_of(order, edits)
   for i in 1..order.size {
+    invariant every b in 0..min(i, order.size) {
+      every a in 0..b { edits[order[a]].range().1 <= edits[order[b]].range().0 }
+    }
+
     (left, right) = (order[i - 1], order[i])
     if edits[left].range().1 > edits[right].range().0 {
       fail Overlap { first: min(left, right), second: max(left, right) }
     }
   }
 
+  proof only_order(order, edits, size)
   order
 }
 
@@ -149,6 +188,15 @@ pub spec fn is_in_order<T: Owned>(edits: [Edit<T>], size: Int) -> Bool {
   every j in 0..edits.size {
     0 <= edits[j].range().0 <= edits[j].range().1 <= size
       and every i in 0..j { edits[i].range().1 <= edits[j].range().0 }
+  }
+}
+
+// The edits are listed from right to left without overlapping, and no two insert at one position.
+spec fn is_backward<T: Owned>(edits: [Edit<T>], size: Int) -> Bool {
+  every j in 0..edits.size {
+    0 <= edits[j].range().0 <= edits[j].range().1 <= size and every i in 0..j {
+      edits[j].range().1 <= edits[i].range().0 and edits[j].range().0 < edits[i].range().1
+    }
   }
 }
 

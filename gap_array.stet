@@ -63,10 +63,10 @@ pub fn GapArray.into_list(take self) -> List<T> {
 // `discard`, and those of a long one are dropped where they are.
 pub inline fn GapArray.remove(edit self, start: Size, end: Size, discard: fn(take T)) {
   require start <= end <= @size()
-  tested claim identical(@items(), (old self).items()[..start] + (old self).items()[end..])
-  tested claim @gap_start == start and @gap_size() == old @gap_size() + (end - start)
-  tested claim @capacity() == old @capacity()
-  tested claim @moved == old @moved + max(0, max(start - old @gap_start, old @gap_start - end))
+  claim identical(@items(), (old self).items()[..start] + (old self).items()[end..])
+  claim @gap_start == start and @gap_size() == old @gap_size() + (end - start)
+  claim @capacity() == old @capacity()
+  claim @moved == old @moved + max(0, max(start - old @gap_start, old @gap_start - end))
 
   @move_gap(@gap_start.clamp(start, end))
   new_gap_end = end + @gap_size()
@@ -133,8 +133,8 @@ pub fn GapArray.release_room(edit self) {
 // every item once, even if the allocator happens to resize the memory where it is.
 fn GapArray.resize_gap(edit self, gap_size: Size) {
   require gap_size > 0
-  tested claim identical(@items(), (old self).items()) and @gap_start == old @gap_start
-  tested claim @gap_size() == gap_size and @moved == old @moved + @size()
+  claim identical(@items(), (old self).items()) and @gap_start == old @gap_start
+  claim @gap_size() == gap_size and @moved == old @moved + @size()
 
   hint.no_inline()
   @moved += @size()
@@ -154,8 +154,8 @@ fn GapArray.resize_gap(edit self, gap_size: Size) {
 
 inline fn GapArray.move_gap(edit self, to: Size) {
   require to <= @size()
-  tested claim identical(@items(), (old self).items()) and @slots.size == old @slots.size
-  tested claim @gap_start == to and @moved == old @moved + (to - old @gap_start).abs()
+  claim identical(@items(), (old self).items()) and @slots.size == old @slots.size
+  claim @gap_start == to and @moved == old @moved + (to - old @gap_start).abs()
 
   gap_size = @gap_size()
   @blanks.shift(edit @slots, gap_size, @gap_start, to)

@@ -200,14 +200,14 @@ spec fn GapBuffer.is_edit_of(
 // the edit that it ends at.
 pub fn GapBuffer.apply(edit self, take batch: List<Edit<T>>) -> ignorable Sweep
     fails OutOfRange | Overlap {
-  tested claim succeeds == is_allowed(old batch, old @size())
-  tested claim if fails { identical(self, old self) }
-  tested claim if order_of(old batch, old @size()) returns order {
+  claim succeeds == is_allowed(old batch, old @size())
+  claim if fails { identical(self, old self) }
+  claim if order_of(old batch, old @size()) returns order {
     identical(@items(), last_to_first((old self).items(), listed_by(order, old batch)))
   }
 
-  tested claim if succeeds { @moved() == old @moved() + result.moved }
-  tested claim if succeeds
+  claim if succeeds { @moved() == old @moved() + result.moved }
+  claim if succeeds
       and order_of(old batch, old @size()) returns order
       and not order.is_empty()
       and survey_of(listed_by(order, old batch), old @size()) is some(survey) {
@@ -231,7 +231,7 @@ pub fn GapBuffer.apply(edit self, take batch: List<Edit<T>>) -> ignorable Sweep
 
 // Fails as `apply` would. A refused batch is dropped, so ask first if its items can't be copied.
 pub fn GapBuffer.check(self, batch: [Edit<T>]) fails OutOfRange | Overlap {
-  tested claim succeeds == is_allowed(batch, @size())
+  claim succeeds == is_allowed(batch, @size())
 
   if batch.is_empty() or survey_of(batch, @size()) is not none { return }
   _ = order_of(batch, @size())

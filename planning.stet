@@ -26,8 +26,8 @@ pub data Plan { direction: Direction, peak_growth: Int, cost: Int }
 // right, are within `size` items, and don't overlap.
 pub fn survey_of<T: Owned>(edits: [Edit<T>], size: Size) -> Survey? {
   require not edits.is_empty()
-  tested claim (result is not none) == is_in_order(edits, size)
-  tested claim if result is some(survey) { survey.describes(edits) }
+  claim (result is not none) == is_in_order(edits, size)
+  claim if result is some(survey) { survey.describes(edits) }
 
   first = edits[0].range()
   if first.0 < 0 { return none }

@@ -27,7 +27,7 @@ pub spec fn is_shifted<T: Exact>(slots: [T], before: [T], gap: Size, from: Size,
 // Trades items for blanks, which works for any item.
 pub inline fn swap_across<T>(edit slots: [T], gap: Size, from: Size, to: Size) {
   require gap > 0, from + gap <= slots.size, to + gap <= slots.size
-  tested claim is_shifted(slots, old slots, gap, from, to)
+  claim is_shifted(slots, old slots, gap, from, to)
 
   // This is the same swap in either direction, so there's no branch on which it is.
   low = min(from, to)
@@ -42,7 +42,7 @@ pub inline fn swap_across<T>(edit slots: [T], gap: Size, from: Size, to: Size) {
 // For items that other threads may touch. A program can't be built if this is used on open files.
 pub inline fn swap_across_shared<T>(edit slots: [T], gap: Size, from: Size, to: Size) {
   require gap > 0, from + gap <= slots.size, to + gap <= slots.size
-  tested claim is_shifted(slots, old slots, gap, from, to)
+  claim is_shifted(slots, old slots, gap, from, to)
 
   if min((to - from).abs(), gap) < least_to_share {
     swap_across(edit slots, gap, from, to)
@@ -54,7 +54,7 @@ pub inline fn swap_across_shared<T>(edit slots: [T], gap: Size, from: Size, to: 
 // For items that own nothing. Copies of them are left in the gap.
 pub inline fn copy_across<T: Plain>(edit slots: [T], gap: Size, from: Size, to: Size) {
   require gap > 0, from + gap <= slots.size, to + gap <= slots.size
-  tested claim is_shifted(slots, old slots, gap, from, to)
+  claim is_shifted(slots, old slots, gap, from, to)
 
   count = (to - from).abs()
   has_room = gap >= block and from >= block and from + gap + block <= slots.size
@@ -77,7 +77,7 @@ pub inline fn copy_across<T: Plain>(edit slots: [T], gap: Size, from: Size, to: 
 
 fn swap_far<T>(edit slots: [T], gap: Size, from: Size, to: Size) {
   require gap > 0, from + gap <= slots.size, to + gap <= slots.size
-  tested claim is_shifted(slots, old slots, gap, from, to)
+  claim is_shifted(slots, old slots, gap, from, to)
 
   hint.no_inline()
   if gap < least_gap_to_swap {
@@ -88,6 +88,9 @@ fn swap_far<T>(edit slots: [T], gap: Size, from: Size, to: Size) {
 
   var at = from
   while at != to {
+    invariant min(from, to) <= at <= max(from, to) and is_shifted(slots, old slots, gap, from, at)
+    decreases (to - at).abs()
+
     next = to.clamp(at - gap, at + gap)
     low = min(at, next)
     swap_runs(edit slots, low, low + gap, max(at, next) - low)
@@ -97,11 +100,14 @@ fn swap_far<T>(edit slots: [T], gap: Size, from: Size, to: Size) {
 
 fn swap_far_shared<T>(edit slots: [T], gap: Size, from: Size, to: Size) {
   require gap > 0, from + gap <= slots.size, to + gap <= slots.size
-  tested claim is_shifted(slots, old slots, gap, from, to)
+  claim is_shifted(slots, old slots, gap, from, to)
 
   hint.no_inline()
   var at = from
   while at != to {
+    invariant min(from, to) <= at <= max(from, to) and is_shifted(slots, old slots, gap, from, at)
+    decreases (to - at).abs()
+
     next = to.clamp(at - gap, at + gap)
     (low, high) = (min(at, next), max(at, next))
     slots[low..high + gap].edit_split(gap, (edit front, edit back) => {
@@ -114,11 +120,14 @@ fn swap_far_shared<T>(edit slots: [T], gap: Size, from: Size, to: Size) {
 
 fn copy_far_shared<T: Plain>(edit slots: [T], gap: Size, from: Size, to: Size) {
   require gap > 0, from + gap <= slots.size, to + gap <= slots.size
-  tested claim is_shifted(slots, old slots, gap, from, to)
+  claim is_shifted(slots, old slots, gap, from, to)
 
   hint.no_inline()
   var at = from
   while at != to {
+    invariant min(from, to) <= at <= max(from, to) and is_shifted(slots, old slots, gap, from, at)
+    decreases (to - at).abs()
+
     next = to.clamp(at - gap, at + gap)
     (low, high) = (min(at, next), max(at, next))
     slots[low..high + gap].edit_split(gap, (edit front, edit back) => {
@@ -140,14 +149,24 @@ fn copy_far_shared<T: Plain>(edit slots: [T], gap: Size, from: Size, to: Size) {
 // processor can retire together.
 inline fn swap_runs<T>(edit slots: [T], a: Size, b: Size, count: Size) {
   require a < b, a + count <= b, b + count <= slots.size
+  claim is_swapped(slots, old slots, a, b, count)
 
   // An even count swaps a slot with itself, which costs less than a branch that can't be predicted.
   odd = count & 1
   slots.swap(a, if odd == 1 { b } else { a })
   (left, right) = (a + odd, b + odd)
   for pair in 0..count / 2 {
+    invariant is_swapped(slots, old slots, a, b, odd + 2 * pair)
+
     slots.swap(left + 2 * pair, right + 2 * pair)
     slots.swap(right + 2 * pair + 1, left + 2 * pair + 1)
+  }
+}
+
+spec fn is_swapped<T: Exact>(slots: [T], before: [T], a: Int, b: Int, count: Int) -> Bool {
+  slots.size == before.size and every i in 0..slots.size {
+    source = if a <= i < a + count { i - a + b } else if b <= i < b + count { i - b + a } else { i }
+    0 <= source < before.size and identical(slots[i], before[source])
   }
 }
 
@@ -160,7 +179,7 @@ pub fn swap_items<T>(edit a: [T], edit b: [T]) {
 
 fn swap_shared<T>(edit a: [T], edit b: [T]) {
   require a.size == b.size
-  tested claim identical(a, old b) and identical(b, old a)
+  claim identical(a, old b) and identical(b, old a)
 
   parallel.each_index(a.size.ceil_div(share_size), k => {
     swap_items(edit a.chunk_up_to(k, share_size), edit b.chunk_up_to(k, share_size))
@@ -169,7 +188,7 @@ fn swap_shared<T>(edit a: [T], edit b: [T]) {
 
 fn copy_shared<T: Plain>(edit target: [T], source: [T]) {
   require target.size == source.size
-  tested claim identical(target, source)
+  claim identical(target, source)
 
   target.parallel_chunks(share_size, (start, edit chunk) => {
     chunk.copy_from(source[start..start + chunk.size])

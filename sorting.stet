@@ -8,7 +8,7 @@ const packing = 1 << 31
 // Returns the keys' indexes, from the lowest key to the highest. Equal keys keep their order.
 pub fn sorted_indexes(take keys: List<Int>, highest: Int) -> List<Int> {
   proved require every key in keys { 0 <= key <= highest }
-  tested claim is_sorting_of(result, old keys)
+  claim is_sorting_of(result, old keys)
 
   if highest >= packing or keys.size > packing {
     var indexes = List.filled_by(keys.size, index => index)
@@ -17,9 +17,39 @@ pub fn sorted_indexes(take keys: List<Int>, highest: Int) -> List<Int> {
   }
 
   // Bare numbers can be sorted in place, with vector instructions.
-  for index, edit key in keys { key = key * packing + index }
+  spec original = keys
+  for index in 0..keys.size {
+    invariant keys.size == original.size
+    invariant every i in 0..keys.size {
+      keys[i] == if i < index { original[i] * packing + i } else { original[i] }
+    }
+
+    keys[index] = keys[index] * packing + index
+  }
+
+  spec packed = keys
   numbers.sort_ints(edit keys)
-  for edit key in keys { key %= packing }
+  spec sorted = keys
+  proof permutation_size(sorted, packed)
+  proof permutation_all(
+    sorted,
+    packed,
+    key => 0 <= key and key % packing < original.size and key / packing == original[key % packing],
+  )
+  proof permutation_distinct(sorted, packed, key => key)
+  prove every j in 0..sorted.size {
+    every i in 0..j { sorted[i] < sorted[j] }
+  }
+
+  for index in 0..keys.size {
+    invariant keys.size == sorted.size
+    invariant every i in 0..keys.size {
+      keys[i] == if i < index { sorted[i] % packing } else { sorted[i] }
+    }
+
+    keys[index] %= packing
+  }
+
   keys
 }
 

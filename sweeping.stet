@@ -3,6 +3,8 @@
 // The edits are listed from left to right. Each is used up as it's made, so that a large batch is
 // read only once.
 
+part proofs/sweeping
+
 import ./edits { Edit, is_in_order, last_to_first }
 import ./gap_array { GapArray }
 import ./planning { Direction, Layout, Plan, growth_of, resize_cost, travel_of }
@@ -15,12 +17,12 @@ pub fn layout_of<T: Owned>(array: GapArray<T>) -> Layout {
 pub fn sweep<T: Owned>(edit array: GapArray<T>, plan: Plan, take batch: List<Edit<T>>) -> Int {
   require not batch.is_empty()
   proved require is_in_order(batch, array.size())
-  tested claim identical(array.items(), last_to_first((old array).items(), old batch))
-  tested claim result == array.moved - old array.moved
-  tested claim result
+  claim identical(array.items(), last_to_first((old array).items(), old batch))
+  claim result == array.moved - old array.moved
+  claim result
     == travel_of(plan.direction, old array.gap_start, old batch)
       + resize_cost(layout_of(old array), plan.peak_growth, growth_of(old batch))
-  tested claim array.gap_start == parked_at(plan.direction, old batch)
+  claim array.gap_start == parked_at(plan.direction, old batch)
 
   moved_before = array.moved
   array.make_room(plan.peak_growth)
@@ -43,10 +45,31 @@ spec fn parked_at<T: Owned>(direction: Direction, edits: [Edit<T>]) -> Int {
 }
 
 fn sweep_forward<T: Owned>(edit array: GapArray<T>, take batch: List<Edit<T>>) {
+  proved require is_in_order(batch, array.size())
+  claim identical(array.items(), last_to_first((old array).items(), old batch))
+  claim array.capacity() == old array.capacity()
+    and array.size() == old array.size() + growth_of(old batch)
+  claim array.moved == old array.moved + travel_of(:forward, old array.gap_start, old batch)
+  claim if old batch.size > 0 { array.gap_start == parked_at(:forward, old batch) }
+
+  spec (original, edits) = (array.items(), batch)
   var bin = Bin<T> {}
   var shift = 0  // How far the edits so far have pushed the later positions.
-  for edit change in batch {
-    (start, end, items) = replace(edit change, :delete(0, 0)).into_parts()
+  for done in 0..batch.size {
+    invariant batch.size == edits.size
+      and every i in done..edits.size { identical(batch[i], edits[i]) }
+
+    // The array holds what the edits so far would give if they were made from last to first.
+    invariant identical(array.items(), last_to_first(original, edits[..done]))
+    invariant array.size() == original.size + shift and shift == growth_of(edits[..done])
+    invariant array.capacity() == old array.capacity()
+    invariant array.moved
+      == old array.moved + travel_of(:forward, old array.gap_start, edits[..done])
+    invariant array.gap_start
+      == if done == 0 { old array.gap_start } else { edits[done - 1].range().1 + shift }
+
+    proof next_edit_forward(original, edits, done)
+    (start, end, items) = replace(edit batch[done], :delete(0, 0)).into_parts()
     array.remove(start + shift, end + shift, (take item) => bin.add(item))
     shift += items.size - (end - start)
     array.put_before_gap(items)
@@ -56,8 +79,32 @@ fn sweep_forward<T: Owned>(edit array: GapArray<T>, take batch: List<Edit<T>>) {
 // New items go behind the gap, so that it never has to pass them. The leftmost edit's go before it,
 // where a single edit would have left them.
 fn sweep_backward<T: Owned>(edit array: GapArray<T>, take batch: List<Edit<T>>) {
+  proved require is_in_order(batch, array.size())
+  claim identical(array.items(), last_to_first((old array).items(), old batch))
+  claim array.capacity() == old array.capacity()
+    and array.size() == old array.size() + growth_of(old batch)
+  claim array.moved == old array.moved + travel_of(:backward, old array.gap_start, old batch)
+  claim if old batch.size > 0 { array.gap_start == parked_at(:backward, old batch) }
+
+  spec (original, edits) = (array.items(), batch)
   var bin = Bin<T> {}
   while batch.pop() is some(change) {
+    invariant batch.size <= edits.size and identical(batch, edits[..batch.size])
+    invariant identical(
+      last_to_first(array.items(), edits[..batch.size]),
+      last_to_first(original, edits),
+    )
+    invariant array.size() == original.size + growth_of(edits[batch.size..])
+    invariant array.capacity() == old array.capacity()
+    invariant array.moved
+      == old array.moved + travel_of(:backward, old array.gap_start, edits[batch.size..])
+    invariant array.gap_start
+      == if batch.size == edits.size {
+        old array.gap_start
+      } else {
+        edits[batch.size].range().0 + if batch.is_empty() { edits[0].items().size } else { 0 }
+      }
+
     (start, end, items) = change.into_parts()
     array.remove(start, end, (take item) => bin.add(item))
     if batch.is_empty() { array.put_before_gap(items) } else { array.put_after_gap(items) }

@@ -1,0 +1,47 @@
+// Why sorting a batch checks all of it, and why one that's listed in order needn't be sorted.
+
+part of edits
+
+proof fn only_order<T: Owned>(order: [Int], edits: [Edit<T>], size: Int) {
+  require is_order_of(order, edits), is_in_order(listed_by(order, edits), size)
+  claim is_allowed(edits, size) by {
+    pigeonhole_in_range(order, index => index, 0, edits.size)
+    prove every b in 0..order.size {
+      every a in 0..order.size {
+        a == b or not overlap(edits[order[a]].range(), edits[order[b]].range())
+      }
+    }
+  }
+
+  claim if is_in_order(edits, size) { identical(listed_by(order, edits), edits) } by {
+    prove every i in 1..order.size { order[i - 1] < order[i] }
+    prove every i in 0..order.size { order[i] == i } by {
+      rises(order, 0, i)
+      rises(order, i, order.size - 1)
+    }
+  }
+
+  claim if is_backward(edits, size) { identical(listed_by(order, edits), edits.reversed()) } by {
+    prove every i in 1..order.size { order[i - 1] > order[i] }
+    prove every i in 0..order.size { order[i] == order.size - 1 - i } by {
+      falls(order, 0, i)
+      falls(order, i, order.size - 1)
+    }
+  }
+}
+
+proof fn rises(numbers: [Int], from: Int, to: Int) {
+  require 0 <= from <= to < numbers.size, every i in 1..numbers.size { numbers[i - 1] < numbers[i] }
+  decreases to - from
+  claim numbers[to] - numbers[from] >= to - from
+
+  if from < to { rises(numbers, from, to - 1) }
+}
+
+proof fn falls(numbers: [Int], from: Int, to: Int) {
+  require 0 <= from <= to < numbers.size, every i in 1..numbers.size { numbers[i - 1] > numbers[i] }
+  decreases to - from
+  claim numbers[from] - numbers[to] >= to - from
+
+  if from < to { falls(numbers, from, to - 1) }
+}
