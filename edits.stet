@@ -62,12 +62,7 @@ fn is_listed_backward<T: Owned>(edits: [Edit<T>], size: Size) -> Bool {
   claim if result { is_backward(edits, size) }
 
   var (right_start, right_end) = (Int(size), size + 1)
-  for done, change in edits {
-    invariant is_backward(edits[..done], size) and right_start <= size
-    invariant every i in 0..done {
-      right_start <= edits[i].range().0 and right_end <= edits[i].range().1
-    }
-
+  for change in edits {
     (start, end) = change.range()
     if not (0 <= start <= end <= right_start) or start == right_end { return false }
     (right_start, right_end) = (start, end)
@@ -103,12 +98,7 @@ pub fn order_of<T: Owned>(edits: [Edit<T>], size: Size) -> List<Int> fails OutOf
   }
 
   order = sorted_indexes(ranks, rank(size, size))
-  prove is_order_of(order, edits)
   for i in 1..order.size {
-    invariant every b in 0..min(i, order.size) {
-      every a in 0..b { edits[order[a]].range().1 <= edits[order[b]].range().0 }
-    }
-
     (left, right) = (order[i - 1], order[i])
     if edits[left].range().1 > edits[right].range().0 {
       fail Overlap { first: min(left, right), second: max(left, right) }

@@ -18,19 +18,13 @@ pub fn sorted_indexes(take keys: List<Int>, highest: Int) -> List<Int> {
 
   // Bare numbers can be sorted in place, with vector instructions.
   spec original = keys
-  for index in 0..keys.size {
-    invariant keys.size == original.size
-    invariant every i in 0..keys.size {
-      keys[i] == if i < index { original[i] * packing + i } else { original[i] }
-    }
-
-    keys[index] = keys[index] * packing + index
-  }
+  for index in 0..keys.size { keys[index] = keys[index] * packing + index }
 
   spec packed = keys
   numbers.sort_ints(edit keys)
   spec sorted = keys
-  proof permutation_size(sorted, packed)
+
+  // Each number still holds a key and its index, and no two are the same.
   proof permutation_all(
     sorted,
     packed,
@@ -41,14 +35,7 @@ pub fn sorted_indexes(take keys: List<Int>, highest: Int) -> List<Int> {
     every i in 0..j { sorted[i] < sorted[j] }
   }
 
-  for index in 0..keys.size {
-    invariant keys.size == sorted.size
-    invariant every i in 0..keys.size {
-      keys[i] == if i < index { sorted[i] % packing } else { sorted[i] }
-    }
-
-    keys[index] %= packing
-  }
+  for index in 0..keys.size { keys[index] %= packing }
 
   keys
 }

@@ -1,7 +1,7 @@
 // Carries out a batch's plan on the array.
 //
-// The edits are listed from left to right. Each is used up as it's made, so that a large batch is
-// read only once.
+// The edits are listed from left to right. Each is used up as it's made, while its items are
+// still in the cache.
 
 part proofs/sweeping
 
@@ -56,13 +56,9 @@ fn sweep_forward<T: Owned>(edit array: GapArray<T>, take batch: List<Edit<T>>) {
   var bin = Bin<T> {}
   var shift = 0  // How far the edits so far have pushed the later positions.
   for done in 0..batch.size {
-    invariant batch.size == edits.size
-      and every i in done..edits.size { identical(batch[i], edits[i]) }
-
     // The array holds what the edits so far would give if they were made from last to first.
     invariant identical(array.items(), last_to_first(original, edits[..done]))
     invariant array.size() == original.size + shift and shift == growth_of(edits[..done])
-    invariant array.capacity() == old array.capacity()
     invariant array.moved
       == old array.moved + travel_of(:forward, old array.gap_start, edits[..done])
     invariant array.gap_start

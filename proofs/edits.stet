@@ -4,27 +4,14 @@ part of edits
 
 proof fn only_order<T: Owned>(order: [Int], edits: [Edit<T>], size: Int) {
   require is_order_of(order, edits), is_in_order(listed_by(order, edits), size)
-  claim is_allowed(edits, size) by {
-    pigeonhole_in_range(order, index => index, 0, edits.size)
-    prove every b in 0..order.size {
-      every a in 0..order.size {
-        a == b or not overlap(edits[order[a]].range(), edits[order[b]].range())
-      }
-    }
-  }
+  claim is_allowed(edits, size) by { pigeonhole_in_range(order, index => index, 0, edits.size) }
 
   claim if is_in_order(edits, size) { identical(listed_by(order, edits), edits) } by {
-    prove every i in 1..order.size { order[i - 1] < order[i] }
-    prove every i in 0..order.size { order[i] == i } by {
-      rises(order, 0, i)
-      rises(order, i, order.size - 1)
-    }
+    prove every i in 0..order.size { order[i] == i } by { rises(order, 0, i) }
   }
 
   claim if is_backward(edits, size) { identical(listed_by(order, edits), edits.reversed()) } by {
-    prove every i in 1..order.size { order[i - 1] > order[i] }
     prove every i in 0..order.size { order[i] == order.size - 1 - i } by {
-      falls(order, 0, i)
       falls(order, i, order.size - 1)
     }
   }
