@@ -65,6 +65,21 @@ pub fn plan_for(direction: Direction, layout: Layout, survey: Survey) -> Plan {
   Plan { direction, peak_growth, cost: travel + resize_cost(layout, peak_growth, survey.growth) }
 }
 
+pub proof fn plan_counts_every_move<T: Owned>(
+  direction: Direction,
+  layout: Layout,
+  survey: Survey,
+  edits: [Edit<T>],
+) {
+  require survey.describes(edits)
+  claim if plan_for(direction, layout, survey) returns plan {
+    plan.direction == direction
+      and plan.cost
+        == travel_of(direction, layout.gap_position, edits)
+          + resize_cost(layout, plan.peak_growth, survey.growth)
+  }
+}
+
 // How many items are between a position and the nearest point of a range.
 pub fn distance(position: Size, range: (Int, Int)) -> Int {
   max(0, max(range.0 - position, position - range.1))
