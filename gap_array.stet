@@ -1,7 +1,5 @@
 // The array and its gap. A position counts only items, and a slot is an index into the array.
 
-import hint
-
 import ./blanks { Blanks }
 import ./shifting { swap_items }
 import ./sizing
@@ -136,7 +134,6 @@ fn GapArray.resize_gap(edit self, gap_size: Size) {
   claim identical(@items(), (old self).items()) and @gap_start == old @gap_start
   claim @gap_size() == gap_size and @moved == old @moved + @size()
 
-  hint.no_inline()
   @moved += @size()
   new_gap_end = @gap_start + gap_size
   if new_gap_end > @gap_end {

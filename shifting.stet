@@ -3,7 +3,6 @@
 //
 // Blanks are interchangeable, so it doesn't matter what order they're left in.
 
-import hint
 import parallel
 
 // With a smaller gap than this, rotating is faster than swapping a gap's worth at a time.
@@ -79,7 +78,6 @@ fn swap_far<T>(edit slots: [T], gap: Size, from: Size, to: Size) {
   require gap > 0, from + gap <= slots.size, to + gap <= slots.size
   claim is_shifted(slots, old slots, gap, from, to)
 
-  hint.no_inline()
   if gap < least_gap_to_swap {
     edit passed = slots[min(from, to)..max(from, to) + gap]
     passed.rotate_left(if from < to { gap } else { from - to })
@@ -102,7 +100,6 @@ fn swap_far_shared<T>(edit slots: [T], gap: Size, from: Size, to: Size) {
   require gap > 0, from + gap <= slots.size, to + gap <= slots.size
   claim is_shifted(slots, old slots, gap, from, to)
 
-  hint.no_inline()
   var at = from
   while at != to {
     invariant min(from, to) <= at <= max(from, to) and is_shifted(slots, old slots, gap, from, at)
@@ -122,7 +119,6 @@ fn copy_far_shared<T: Plain>(edit slots: [T], gap: Size, from: Size, to: Size) {
   require gap > 0, from + gap <= slots.size, to + gap <= slots.size
   claim is_shifted(slots, old slots, gap, from, to)
 
-  hint.no_inline()
   var at = from
   while at != to {
     invariant min(from, to) <= at <= max(from, to) and is_shifted(slots, old slots, gap, from, at)
