@@ -1,6 +1,6 @@
 // Items that can't be copied, and that release something when they're dropped.
 
-import gap_buffer { GapBuffer }
+import gap_buffer { Edit, GapBuffer }
 import io
 
 port Synth {
@@ -31,4 +31,11 @@ fn no_file() -> io.Reader? { none }
 test "it holds items that have to stay on one thread" {
   var files = GapBuffer.new_by([no_file()], no_file)
   expect files.insert(0, none) == 1
+}
+
+test "a long batch has dropped every item that it removes by the time it returns" {
+  var voices = GapBuffer.new_by(List.filled_by(300, voice), silence)
+  voices.insert_all(each(0, 300), [])
+  voices.apply(List.filled_by(150, i => Edit<Voice?>.delete(2 * i, 2 * i + 1)))
+  expect released() == List.filled_by(150, i => 2 * i)
 }
