@@ -21,3 +21,4 @@
 - A batch that's both out of range and overlapping fails with `OutOfRange`, for the first such edit that it lists.
 - The array grows before a sweep, to fit the most items that it will hold on the way, and shrinks after it. A resize counts every item once, whatever the allocator does.
 - The gap always has at least one slot.
+- Removed items are dropped by the time their edit or batch returns, in no set order.

@@ -7,8 +7,8 @@ Add it to your project with `stet add PATH/TO/THIS/FOLDER local/gap_buffer`.
 import local/gap_buffer { GapBuffer }
 
 fn main() {
-  // The blank only fills the gap. You never read it back.
-  var line = GapBuffer<u8>.new("hello world", blank: 0)
+  // The blank only fills the gap. You never read it back. For items such as Texts, use `new`.
+  var line = GapBuffer<u8>.new_plain("hello world", blank: 0)
   Console.print("{line.insert(5, ',')}")  // 6, since the gap had to pass " world"
 
   // Every position in a batch refers to the line as it is now.
@@ -27,7 +27,8 @@ A range runs from `start` up to but not including `end`.
 | Call | What it does |
 |-|-|
 | `GapBuffer.new(items, blank)` | Makes a buffer, with the gap after the items. Choose a cheap blank, such as `0` or `""`. |
-| `GapBuffer.new_by(items, make_blank)` | The same for items that can't be copied or compared, given a named function that returns a blank. If items have a cleanup, hold them as `T?` and return `none`. |
+| `GapBuffer.new_plain(items, blank)` | The same, and faster, for items that own no memory, such as numbers, Chars and small records of them. Removed items aren't wiped from the gap, though no call can read them. |
+| `GapBuffer.new_by(items, make_blank)` | Like `new`, for items that can't be copied or compared, given a named function that returns a blank. If items have a cleanup, hold them as `T?` and return `none`. |
 | `insert(at, item)`, `insert_all(at, items)`, `delete(start, end)`, `replace(start, end, items)` | Make one edit, leave the gap after its new items, and return how many items moved. |
 | `apply(batch)` | Makes a list of `:insert(at, items)`, `:delete(start, end)` and `:replace(start, end, items)`. Returns the sweep's `direction` and how many items it `moved`. |
 | `check(batch)` | Fails as `apply` would, without taking the batch. |
@@ -42,6 +43,8 @@ A bad range fails with `OutOfRange`. Items have to own their data, so use `Text`
 
 **Moves.** An item counts as moved each time that the gap passes it, and each time that the array is resized. Putting an item in or removing it isn't a move. The array is resized to 1.5 × size + 16 slots, when the gap would close or when that would at least halve it.
 
+**Cores.** A buffer from `new` or `new_plain` shares a move of 131,072 items or more among the cores, if its gap is at least that large. So a program that uses one links Stet's runtime for threads, which is about 1 MB. A buffer from `new_by` only uses the caller's thread.
+
 ## What's proved
 - Single edits, `get`, `slices`, `list` and `into_list` give what a plain list would.
 - A batch gives the same list as making its edits from last to first, whichever way it's swept.
@@ -50,20 +53,30 @@ A bad range fails with `OutOfRange`. Items have to own their data, so use `Text`
 - A batch's count is the lower of the two directions' planned costs, and a sweep counts just what was planned for it, including resizes.
 - The array never has more than 3 × size + 32 slots.
 
-The proofs cover calls that return, and are checked for sample item types: at least Int, and for `apply` also u8, Char and Text. Reads can't move the gap, since the compiler gives them no way to change the buffer.
+The proofs cover calls that return, on buffers from all three constructors. They're checked for sample item types: at least Int, and for `apply` also u8, Char, Text and a record. They treat a move that's shared among cores as if its parts ran in order. Reads can't move the gap, since the compiler gives them no way to change the buffer.
 
 **Checked at run time:** that a sweep was given a large enough gap, and that indexes and counts are in range.
 
-**Only tested,** mostly against a plain list: that no call panics, that each kind of edit in a batch is read as the right range and items, that a sweep asks for no more room than it needs, that a single edit's count matches the items whose slots changed, which edits an `Overlap` names, that resizes are rare, and that a removed item is dropped at once.
+**Only tested,** mostly against a plain list: that no call panics, that each kind of edit in a batch is read as the right range and items, that a sweep asks for no more room than it needs, that a single edit's count matches the items whose slots changed, which edits an `Overlap` names, that resizes are rare, that a removed item has been dropped when its edit or batch returns, and that moves on real threads give the same answers. tests/plain_buffer.tests is a plain version of the whole package, and generated sessions compare every answer with it.
 
 ## Speed
-bench/main.stet took these times for each edit, including resizes and building the batch.
+These were timed on a shared machine with four cores, whose speed drifts by a third or more.
+
+bench/sessions.stet plays a long session: 20 million edits in bursts, 1,000 jumps, 500,000 batches with many cursors, 50 replace-alls, and 10 large pastes and cuts. The figures include the caller's own work of choosing the edits and making their items.
+
+| | With `new` | With `new_plain` | Peak memory |
+|-|-:|-:|-:|
+| 10 million bytes | 4.6 s | 3.6 s | 74 MB |
+| 1 million Texts | 11.2 s | | 257 MB |
+| 100,000 records of 8 bytes | 2.9 s | 2.0 s | 6 MB |
+
+bench/main.stet took these times for each edit, with `new`, including resizes and building the batch. bench/corners.stet times tiny and unusual inputs.
 
 | | 10 million bytes | 1 million Texts |
 |-|-:|-:|
-| Typing in the middle of a plain List | 200 µs | 470 µs |
-| Typing in the middle | 7 ns | 44 ns |
-| Replacing an item within 40 of the last edit | 37 ns | 70 ns |
-| Replacing every tenth item, in a batch that's in order | 55 ns | 220 ns |
-| The same batch, shuffled | 190 ns | 300 ns |
-| The shuffled edits, one at a time | 280 µs | 800 µs |
+| Typing in the middle of a plain List | 290 µs | 670 µs |
+| Typing in the middle | 7 ns | 30 ns |
+| Replacing an item within 40 of the last edit | 41 ns | 73 ns |
+| Replacing every tenth item, in a batch that's in order | 74 ns | 250 ns |
+| The same batch, shuffled | 200 ns | 410 ns |
+| The shuffled edits, one at a time | 160 µs | 580 µs |
