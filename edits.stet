@@ -63,7 +63,7 @@ fn is_listed_backward<T: Owned>(edits: [Edit<T>], size: Size) -> Bool {
 
   var (right_start, right_end) = (Int(size), size + 1)
   for change in edits {
-    (start, end) = change.range()
+    (start, end, _) = change.extent()
     if not (0 <= start <= end <= right_start) or start == right_end { return false }
     (right_start, right_end) = (start, end)
   }
@@ -92,7 +92,7 @@ pub fn order_of<T: Owned>(edits: [Edit<T>], size: Size) -> List<Int> fails OutOf
       0 <= from <= to <= size and ranks[i] == rank(from, to)
     }
 
-    (start, end) = change.range()
+    (start, end, _) = change.extent()
     check_range(start, end, size)
     ranks.push(rank(start, end))
   }
@@ -100,7 +100,7 @@ pub fn order_of<T: Owned>(edits: [Edit<T>], size: Size) -> List<Int> fails OutOf
   order = sorted_indexes(ranks, rank(size, size))
   for i in 1..order.size {
     (left, right) = (order[i - 1], order[i])
-    if edits[left].range().1 > edits[right].range().0 {
+    if edits[left].extent().1 > edits[right].extent().0 {
       fail Overlap { first: min(left, right), second: max(left, right) }
     }
   }
@@ -112,13 +112,6 @@ pub fn order_of<T: Owned>(edits: [Edit<T>], size: Size) -> List<Int> fails OutOf
 // An insert comes before a range that starts at its position. Inserts at one position tie, and the
 // sort keeps those in the batch's order.
 fn rank(start: Int, end: Int) -> Int { 2 * start + Int(start < end) }
-
-internal fn Edit.range(self) -> (Int, Int) {
-  match self {
-    :insert(at, _) => (at, at)
-    :delete(start, end) | :replace(start, end, _) => (start, end)
-  }
-}
 
 // The range, and how many items take its place.
 internal fn Edit.extent(self) -> (Int, Int, Size) {
@@ -137,7 +130,15 @@ internal fn Edit.into_parts(take self) -> (Int, Int, List<T>) {
   }
 }
 
-// The claims are written in terms of these definitions, which are never compiled.
+// The claims are written in terms of these definitions, which are never compiled. The code reads
+// an edit by `extent` and `into_parts`, so a slip there can't change what a claim means.
+
+internal spec fn Edit.range(self) -> (Int, Int) {
+  match self {
+    :insert(at, _) => (at, at)
+    :delete(start, end) | :replace(start, end, _) => (start, end)
+  }
+}
 
 internal spec fn Edit.items(self) -> [T] {
   match self {

@@ -29,9 +29,9 @@ pub fn survey_of<T: Owned>(edits: [Edit<T>], size: Size) -> Survey? {
   claim (result is not none) == is_in_order(edits, size)
   claim if result is some(survey) { survey.describes(edits) }
 
-  first = edits[0].range()
-  if first.0 < 0 { return none }
-  var last = (first.0, first.0), kept_between = 0, growth = 0, highest = 0, lowest = 0
+  (first_start, first_end, _) = edits[0].extent()
+  if first_start < 0 { return none }
+  var last = (first_start, first_start), kept_between = 0, growth = 0, highest = 0, lowest = 0
   for change in edits {
     (start, end, added) = change.extent()
     if not (last.1 <= start <= end <= size) { return none }
@@ -42,7 +42,7 @@ pub fn survey_of<T: Owned>(edits: [Edit<T>], size: Size) -> Survey? {
     last = (start, end)
   }
 
-  Survey { first, last, kept_between, growth, highest, lowest }
+  Survey { first: (first_start, first_end), last, kept_between, growth, highest, lowest }
 }
 
 // A tie goes forward.
