@@ -1,6 +1,7 @@
 // The array and its gap. A position counts only items, and a slot is an index into the array.
 
 import ./blanks { Blanks }
+import ./shapes { Shape }
 import ./shifting { swap_items }
 import ./sizing
 
@@ -18,6 +19,10 @@ pub type GapArray<T: Owned> {
 
 // The items in order, which is what the claims are about.
 pub spec fn GapArray.items(self) -> [T] { @slots[..@gap_start] + @slots[@gap_end..] }
+
+pub spec fn GapArray.shape(self) -> Shape {
+  Shape { size: @items().size, gap_position: @gap_start, capacity: @slots.size, moved: @moved }
+}
 
 // Puts a gap after the items.
 pub fn GapArray.new(take items: List<T>, gap_size: Size, take blanks: Blanks<T>) -> GapArray<T> {

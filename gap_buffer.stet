@@ -10,6 +10,7 @@ import ./blanks { Blanks }
 import ./edits { check_range, is_allowed, last_to_first, listed_by, order_of, sort_edits }
 import ./gap_array { GapArray }
 import ./planning { cheaper_plan, plan_for, survey_of }
+import ./shapes { Shape, new_shape }
 import ./sizing
 import ./sweeping { layout_of, sweep }
 
@@ -28,29 +29,42 @@ pub data Sweep { direction: Direction, moved: Int }
 // The items in order, for use in claims.
 pub spec fn GapBuffer.items(self) -> [T] { @array.items() }
 
+// What `size`, `gap_position`, `capacity` and `moved` return, for use in claims.
+spec fn GapBuffer.shape(self) -> Shape { @array.shape() }
+
 // Makes a buffer of the items, with the gap after them. The gap is filled with copies of `blank`,
 // which can't be read back, so choose a cheap value such as 0 or "".
 pub fn GapBuffer.new<T: Owned + Copy + Equal>(take items: List<T>, blank: T) -> GapBuffer<T> {
+  claim result.is_new(old items)
+
   with_blanks(items, Blanks.copies_of(blank))
 }
 
 // Like `new`, and faster, for items that own no memory, such as numbers, Chars and small records of
 // them. They're copied across the gap in bulk, and a removed one isn't wiped from it.
 pub fn GapBuffer.new_plain<T: Plain + Equal>(take items: List<T>, blank: T) -> GapBuffer<T> {
+  claim result.is_new(old items)
+
   with_blanks(items, Blanks.plain(blank))
 }
 
 // Like `new`, for items that can't be copied or compared. It calls `make_blank` for each empty
 // slot.
 pub fn GapBuffer.new_by(take items: List<T>, take make_blank: fn() -> T) -> GapBuffer<T> {
+  claim result.is_new(old items)
+
   with_blanks(items, :made_by(make_blank))
 }
 
 fn with_blanks<T: Owned>(take items: List<T>, take blanks: Blanks<T>) -> GapBuffer<T> {
-  claim identical(result.items(), old items) and result.moved() == 0
+  claim result.is_new(old items)
 
   gap_size = sizing.fresh_gap(items.size)
   GapBuffer { array: GapArray.new(items, gap_size, blanks) }
+}
+
+spec fn GapBuffer.is_new(self, items: [T]) -> Bool {
+  identical(@items(), items) and @shape() == new_shape(items.size)
 }
 
 pub fn GapBuffer.size(self) -> Size {
@@ -60,14 +74,26 @@ pub fn GapBuffer.size(self) -> Size {
 }
 
 // The number of slots in the array, including the gap.
-pub fn GapBuffer.capacity(self) -> Size { @array.capacity() }
+pub fn GapBuffer.capacity(self) -> Size {
+  claim result == @shape().capacity and result > @items().size
+
+  @array.capacity()
+}
 
 // The number of items before the gap. An edit here moves nothing, unless it resizes the array.
-pub fn GapBuffer.gap_position(self) -> Size { @array.gap_start }
+pub fn GapBuffer.gap_position(self) -> Size {
+  claim result == @shape().gap_position
+
+  @array.gap_start
+}
 
 // How many times an item has been moved, by all of the edits so far. An item moves when the gap
 // passes it, and all of them move when the array is resized.
-pub fn GapBuffer.moved(self) -> Int { @array.moved }
+pub fn GapBuffer.moved(self) -> Int {
+  claim result == @shape().moved
+
+  @array.moved
+}
 
 // Returns the item itself and not a copy, so "if edit buffer.get(at) is some(item)" can change it
 // in place, without moving the gap.
@@ -86,6 +112,7 @@ pub proof fn get_finds_each_item<T: Owned>(buffer: GapBuffer<T>, at: Int) {
 pub fn GapBuffer.slices(self, start: Int, end: Int) -> ([T], [T]) fails OutOfRange {
   claim succeeds == (0 <= start <= end <= @size())
   claim if succeeds { identical(result.0 + result.1, @items()[start..end]) }
+  claim if succeeds { start + result.0.size == @gap_position().clamp(start, end) }
 
   check_range(start, end, @size())
   gap = @gap_position()
@@ -188,6 +215,7 @@ spec fn GapBuffer.is_edit_of(
   0 <= start <= end <= before.items().size
     and identical(@items(), before.items()[..start] + added + before.items()[end..])
     and @gap_position() == start + added.size
+    and @shape() == before.shape().after_edit(start, end, added.size)
     and @moved() == before.moved() + moved
     and if @capacity() == before.capacity() { moved == max(0, max(start - gap, gap - end)) }
 }
