@@ -9,7 +9,7 @@ pub module
 import ./blanks { Blanks }
 import ./edits { check_range, is_allowed, last_to_first, listed_by, order_of, sort_edits }
 import ./gap_array { GapArray }
-import ./planning { cheaper_plan, plan_for, survey_of }
+import ./planning { cheaper_plan, plan_counts_every_move, survey_of }
 import ./shapes { Shape, new_shape }
 import ./sizing
 import ./sweeping { layout_of, sweep }
@@ -235,14 +235,14 @@ pub fn GapBuffer.apply(edit self, take batch: List<Edit<T>>) -> ignorable Sweep
   }
 
   claim if succeeds { @moved() == old @moved() + result.moved }
-  claim if succeeds
-      and order_of(old batch, old @size()) returns order
-      and not order.is_empty()
-      and survey_of(listed_by(order, old batch), old @size()) is some(survey) {
-    forward = plan_for(:forward, layout_of((old self).array), survey).cost
-    backward = plan_for(:backward, layout_of((old self).array), survey).cost
-    result.moved == min(forward, backward)
-      and (result.direction == :forward) == (forward <= backward)
+  claim if succeeds and order_of(old batch, old @size()) returns order {
+    forward = (old self).shape().after_sweep(:forward, listed_by(order, old batch))
+    backward = (old self).shape().after_sweep(:backward, listed_by(order, old batch))
+    if forward.moved <= backward.moved {
+      result.direction == :forward and @shape() == forward
+    } else {
+      result.direction == :backward and @shape() == backward
+    }
   }
 
   if batch.is_empty() { return Sweep { direction: :forward, moved: 0 } }
@@ -253,6 +253,8 @@ pub fn GapBuffer.apply(edit self, take batch: List<Edit<T>>) -> ignorable Sweep
     survey_of(batch, @size()) else panic("a sorted batch is out of order")
   }
 
+  proof plan_counts_every_move(:forward, layout_of(@array), survey, @shape(), batch)
+  proof plan_counts_every_move(:backward, layout_of(@array), survey, @shape(), batch)
   plan = cheaper_plan(layout_of(@array), survey)
   Sweep { direction: plan.direction, moved: sweep(edit @array, plan, batch) }
 }

@@ -1,6 +1,9 @@
 // Works out what a sweep would move in each direction, without touching an item.
 
+part proofs/planning
+
 import ./edits { Edit, is_in_order }
+import ./shapes { Shape, growth_of, peak_growth_of, removed_by }
 import ./sizing
 
 pub type Direction = forward | backward
@@ -32,7 +35,16 @@ pub fn survey_of<T: Owned>(edits: [Edit<T>], size: Size) -> Survey? {
   (first_start, first_end, _) = edits[0].extent()
   if first_start < 0 { return none }
   var last = (first_start, first_start), kept_between = 0, growth = 0, highest = 0, lowest = 0
-  for change in edits {
+  for done, change in edits {
+    invariant is_in_order(edits[..done], size) and last.1 >= 0
+    invariant every i in 0..done { edits[i].range().1 <= last.1 }
+    invariant last == if done == 0 { (first_start, first_start) } else { edits[done - 1].range() }
+    invariant kept_between == last.1 - first_start - removed_by(edits[..done])
+    invariant growth == growth_of(edits[..done])
+    invariant highest == peak_growth_of(:forward, edits[..done])
+    invariant growth - lowest == peak_growth_of(:backward, edits[..done])
+
+    proof backward_peak_by_last(edits[..done + 1])
     (start, end, added) = change.extent()
     if not (last.1 <= start <= end <= size) { return none }
     kept_between += start - last.1
@@ -65,28 +77,13 @@ pub fn plan_for(direction: Direction, layout: Layout, survey: Survey) -> Plan {
   Plan { direction, peak_growth, cost: travel + resize_cost(layout, peak_growth, survey.growth) }
 }
 
-pub proof fn plan_counts_every_move<T: Owned>(
-  direction: Direction,
-  layout: Layout,
-  survey: Survey,
-  edits: [Edit<T>],
-) {
-  require survey.describes(edits)
-  claim if plan_for(direction, layout, survey) returns plan {
-    plan.direction == direction
-      and plan.cost
-        == travel_of(direction, layout.gap_position, edits)
-          + resize_cost(layout, plan.peak_growth, survey.growth)
-  }
-}
-
 // How many items are between a position and the nearest point of a range.
-pub fn distance(position: Size, range: (Int, Int)) -> Int {
+fn distance(position: Size, range: (Int, Int)) -> Int {
   max(0, max(range.0 - position, position - range.1))
 }
 
 // The array may grow before the sweep and shrink after it, and each of those moves every item.
-pub fn resize_cost(layout: Layout, peak_growth: Int, growth: Int) -> Int {
+fn resize_cost(layout: Layout, peak_growth: Int, growth: Int) -> Int {
   grown_gap = sizing.grown_gap(layout.size, layout.gap_size, peak_growth)
   final_size = layout.size + growth
   shrunk_gap = sizing.shrunk_gap(final_size, (grown_gap else layout.gap_size) - growth)
@@ -102,22 +99,6 @@ pub spec fn Survey.describes<T: Owned>(self, edits: [Edit<T>]) -> Bool {
     and @last == edits[edits.size - 1].range()
     and @kept_between == @last.1 - @first.0 - removed_by(edits)
     and @growth == growth_of(edits)
-}
-
-pub spec fn removed_by<T: Owned>(edits: [Edit<T>]) -> Int {
-  edits.sum(change => change.range().1 - change.range().0)
-}
-
-pub spec fn growth_of<T: Owned>(edits: [Edit<T>]) -> Int {
-  edits.sum(change => change.items().size - (change.range().1 - change.range().0))
-}
-
-// The gap passes the items on its way to one end, and then those that are kept between the edits.
-pub spec fn travel_of<T: Owned>(direction: Direction, gap: Size, edits: [Edit<T>]) -> Int {
-  if edits.is_empty() { return 0 }
-  (first, last) = (edits[0].range(), edits[edits.size - 1].range())
-  distance(gap, if direction == :forward { first } else { last })
-    + last.1
-    - first.0
-    - removed_by(edits)
+    and @highest == peak_growth_of(:forward, edits)
+    and @growth - @lowest == peak_growth_of(:backward, edits)
 }

@@ -3,6 +3,9 @@
 // These definitions are only for the claims, and are never compiled. They mustn't call the code
 // that they judge, such as sizing.stet, or one slip would change both.
 
+import ./edits { Edit }
+import ./planning { Direction }
+
 // All that a caller can see of a buffer, apart from its items.
 pub spec data Shape { size: Int, gap_position: Int, capacity: Int, moved: Int }
 
@@ -23,6 +26,18 @@ pub spec fn Shape.after_edit(self, start: Int, end: Int, added: Int) -> Shape {
   }.shrunk()
 }
 
+// The edits are listed from left to right. The array grows before the sweep, and shrinks after it.
+pub spec fn Shape.after_sweep<T: Owned>(self, direction: Direction, edits: [Edit<T>]) -> Shape {
+  if edits.is_empty() { return self }
+  grown = @grown_for(peak_growth_of(direction, edits))
+  Shape {
+    size: @size + growth_of(edits),
+    gap_position: parked_at(direction, edits),
+    capacity: grown.capacity,
+    moved: grown.moved + travel_of(direction, @gap_position, edits),
+  }.shrunk()
+}
+
 // The array grows if `growth` more items would close the gap, and that moves every item.
 spec fn Shape.grown_for(self, growth: Int) -> Shape {
   if @size + growth < @capacity { return self }
@@ -40,4 +55,41 @@ spec fn capacity_for(size: Int) -> Int { size + size / 2 + 16 }
 spec fn items_between(position: Int, range: (Int, Int)) -> Int {
   (start, end) = range
   if position < start { start - position } else if position > end { position - end } else { 0 }
+}
+
+pub spec fn removed_by<T: Owned>(edits: [Edit<T>]) -> Int {
+  edits.sum(change => change.range().1 - change.range().0)
+}
+
+pub spec fn growth_of<T: Owned>(edits: [Edit<T>]) -> Int {
+  edits.sum(change => change.items().size - (change.range().1 - change.range().0))
+}
+
+// The gap passes the items on its way to one end, and then those that are kept between the edits.
+pub spec fn travel_of<T: Owned>(direction: Direction, gap: Int, edits: [Edit<T>]) -> Int {
+  if edits.is_empty() { return 0 }
+  (first, last) = (edits[0].range(), edits[edits.size - 1].range())
+  items_between(gap, if direction == :forward { first } else { last })
+    + last.1
+    - first.0
+    - removed_by(edits)
+}
+
+// A sweep leaves the gap after the new items of the edit that it ends at.
+pub spec fn parked_at<T: Owned>(direction: Direction, edits: [Edit<T>]) -> Int {
+  if edits.is_empty() { return 0 }
+  match direction {
+    :forward => edits[edits.size - 1].range().1 + growth_of(edits)
+    :backward => edits[0].range().0 + edits[0].items().size
+  }
+}
+
+// The most that the list has grown by, at any point of a sweep.
+pub spec fn peak_growth_of<T: Owned>(direction: Direction, edits: [Edit<T>]) -> Int {
+  decreases edits.size
+  claim result >= max(0, growth_of(edits))
+
+  if edits.is_empty() { return 0 }
+  made_earlier = if direction == :forward { edits[..edits.size - 1] } else { edits[1..] }
+  max(peak_growth_of(direction, made_earlier), growth_of(edits))
 }

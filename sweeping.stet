@@ -7,7 +7,8 @@ part proofs/sweeping
 
 import ./edits { Edit, is_in_order, last_to_first }
 import ./gap_array { GapArray }
-import ./planning { Direction, Layout, Plan, growth_of, resize_cost, travel_of }
+import ./planning { Direction, Layout, Plan }
+import ./shapes { growth_of, parked_at, peak_growth_of, travel_of }
 
 pub fn layout_of<T: Owned>(array: GapArray<T>) -> Layout {
   Layout { size: array.size(), gap_position: array.gap_start, gap_size: array.gap_size() }
@@ -16,13 +17,11 @@ pub fn layout_of<T: Owned>(array: GapArray<T>) -> Layout {
 // Moves the batch's items into the array, and returns how many of the array's items moved.
 pub fn sweep<T: Owned>(edit array: GapArray<T>, plan: Plan, take batch: List<Edit<T>>) -> Int {
   require not batch.is_empty()
+  proved require plan.peak_growth == peak_growth_of(plan.direction, batch)
   proved require is_in_order(batch, array.size())
   claim identical(array.items(), last_to_first((old array).items(), old batch))
   claim result == array.moved - old array.moved
-  claim result
-    == travel_of(plan.direction, old array.gap_start, old batch)
-      + resize_cost(layout_of(old array), plan.peak_growth, growth_of(old batch))
-  claim array.gap_start == parked_at(plan.direction, old batch)
+  claim array.shape() == (old array).shape().after_sweep(plan.direction, old batch)
 
   moved_before = array.moved
   array.make_room(plan.peak_growth)
@@ -33,15 +32,6 @@ pub fn sweep<T: Owned>(edit array: GapArray<T>, plan: Plan, take batch: List<Edi
 
   array.release_room()
   array.moved - moved_before
-}
-
-// A sweep leaves the gap after the new items of the edit that it ends at.
-spec fn parked_at<T: Owned>(direction: Direction, edits: [Edit<T>]) -> Int {
-  if edits.is_empty() { return 0 }
-  match direction {
-    :forward => edits[edits.size - 1].range().1 + growth_of(edits)
-    :backward => edits[0].range().0 + edits[0].items().size
-  }
 }
 
 fn sweep_forward<T: Owned>(edit array: GapArray<T>, take batch: List<Edit<T>>) {
