@@ -32,6 +32,7 @@ pub fn check_range(start: Int, end: Int, size: Size) fails OutOfRange {
 // Checks a batch for a list of `size` items, and lists its edits from left to right.
 pub fn sort_edits<T: Owned>(edit edits: List<Edit<T>>, size: Size) fails OutOfRange | Overlap {
   claim succeeds == is_allowed(old edits, size)
+  claim if order_of(old edits, size) fails refusal { fails refusal }
   claim if order_of(old edits, size) returns indexes {
     identical(edits, listed_by(indexes, old edits)) and is_in_order(edits, size)
   }
@@ -74,6 +75,8 @@ fn is_listed_backward<T: Owned>(edits: [Edit<T>], size: Size) -> Bool {
 // Checks a batch for a list of `size` items, and returns its edits' indexes from left to right.
 pub fn order_of<T: Owned>(edits: [Edit<T>], size: Size) -> List<Int> fails OutOfRange | Overlap {
   claim succeeds == is_allowed(edits, size)
+  claim if fails OutOfRange(range) { range.is_first_in(edits, size) }
+  claim if fails Overlap(pair) { pair.is_found_in(edits, size) }
   claim if succeeds {
     is_order_of(result, edits) and is_in_order(listed_by(result, edits), size)
   }
@@ -147,15 +150,32 @@ internal spec fn Edit.items(self) -> [T] {
   }
 }
 
+spec fn Edit.is_within(self, size: Int) -> Bool { 0 <= @range().0 <= @range().1 <= size }
+
 // Every edit is in range, and no two overlap.
 pub spec fn is_allowed<T: Owned>(edits: [Edit<T>], size: Int) -> Bool {
-  (every change in edits { 0 <= change.range().0 <= change.range().1 <= size })
-    and every j in 0..edits.size {
-      every i in 0..j { not overlap(edits[i].range(), edits[j].range()) }
-    }
+  (every change in edits { change.is_within(size) }) and every j in 0..edits.size {
+    every i in 0..j { not overlap(edits[i].range(), edits[j].range()) }
+  }
 }
 
 spec fn overlap(a: (Int, Int), b: (Int, Int)) -> Bool { a.0 < b.1 and b.0 < a.1 }
+
+// This is the range of the first edit that's listed with a bad one.
+pub spec fn OutOfRange.is_first_in<T: Owned>(self, edits: [Edit<T>], size: Int) -> Bool {
+  @size == size and any j in 0..edits.size {
+    edits[j].range() == (@start, @end)
+      and not edits[j].is_within(size)
+      and every i in 0..j { edits[i].is_within(size) }
+  }
+}
+
+// These two edits do overlap, and no edit is out of range.
+pub spec fn Overlap.is_found_in<T: Owned>(self, edits: [Edit<T>], size: Int) -> Bool {
+  @first < @second < edits.size
+    and overlap(edits[@first].range(), edits[@second].range())
+    and every change in edits { change.is_within(size) }
+}
 
 // Each edit is named once, and inserts at one position are in the batch's order.
 pub spec fn is_order_of<T: Owned>(order: [Int], edits: [Edit<T>]) -> Bool {

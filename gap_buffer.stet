@@ -111,6 +111,7 @@ pub proof fn get_finds_each_item<T: Owned>(buffer: GapBuffer<T>, at: Int) {
 // be empty. Nothing is copied.
 pub fn GapBuffer.slices(self, start: Int, end: Int) -> ([T], [T]) fails OutOfRange {
   claim succeeds == (0 <= start <= end <= @size())
+  claim if fails range { range == OutOfRange { start, end, size: @size() } }
   claim if succeeds { identical(result.0 + result.1, @items()[start..end]) }
   claim if succeeds { start + result.0.size == @gap_position().clamp(start, end) }
 
@@ -139,6 +140,10 @@ pub fn GapBuffer.into_list(take self) -> List<T> {
 // Inserts one item, and leaves the gap after it.
 pub inline fn GapBuffer.insert(edit self, at: Int, take item: T) -> ignorable Int fails OutOfRange {
   claim succeeds == (0 <= at <= old @size())
+  claim if fails range {
+    range == OutOfRange { start: at, end: at, size: old @size() }
+  }
+
   claim if succeeds {
     @is_edit_of(old self, at, at, [old item], result)
   } else {
@@ -157,6 +162,10 @@ pub inline fn GapBuffer.insert(edit self, at: Int, take item: T) -> ignorable In
 pub fn GapBuffer.insert_all(edit self, at: Int, take items: List<T>) -> ignorable Int
     fails OutOfRange {
   claim succeeds == (0 <= at <= old @size())
+  claim if fails range {
+    range == OutOfRange { start: at, end: at, size: old @size() }
+  }
+
   claim if succeeds {
     @is_edit_of(old self, at, at, old items, result)
   } else {
@@ -169,6 +178,7 @@ pub fn GapBuffer.insert_all(edit self, at: Int, take items: List<T>) -> ignorabl
 // Drops the items in the range, and leaves the gap where they were.
 pub inline fn GapBuffer.delete(edit self, start: Int, end: Int) -> ignorable Int fails OutOfRange {
   claim succeeds == (0 <= start <= end <= old @size())
+  claim if fails range { range == OutOfRange { start, end, size: old @size() } }
   claim if succeeds {
     @is_edit_of(old self, start, end, [], result)
   } else {
@@ -186,6 +196,7 @@ pub inline fn GapBuffer.replace(
   take items: List<T>,
 ) -> ignorable Int fails OutOfRange {
   claim succeeds == (0 <= start <= end <= old @size())
+  claim if fails range { range == OutOfRange { start, end, size: old @size() } }
   claim if succeeds {
     @is_edit_of(old self, start, end, old items, result)
   } else {
@@ -230,6 +241,7 @@ pub fn GapBuffer.apply(edit self, take batch: List<Edit<T>>) -> ignorable Sweep
     fails OutOfRange | Overlap {
   claim succeeds == is_allowed(old batch, old @size())
   claim if fails { identical(self, old self) }
+  claim if (old self).check(old batch) fails refusal { fails refusal }
   claim if order_of(old batch, old @size()) returns order {
     identical(@items(), last_to_first((old self).items(), listed_by(order, old batch)))
   }
@@ -262,6 +274,9 @@ pub fn GapBuffer.apply(edit self, take batch: List<Edit<T>>) -> ignorable Sweep
 // Fails as `apply` would. A refused batch is dropped, so ask first if its items can't be copied.
 pub fn GapBuffer.check(self, batch: [Edit<T>]) fails OutOfRange | Overlap {
   claim succeeds == is_allowed(batch, @size())
+  claim if fails OutOfRange(range) { range.is_first_in(batch, @size()) }
+  claim if fails Overlap(pair) { pair.is_found_in(batch, @size()) }
+  claim if order_of(batch, @size()) fails refusal { fails refusal }
 
   if batch.is_empty() or survey_of(batch, @size()) is not none { return }
   _ = order_of(batch, @size())

@@ -66,6 +66,12 @@ test "a batch with a range that's backward or out of bounds is refused" {
   }
 }
 
+test "the first bad range that's listed is named, even after an overlap" {
+  batch: List<Edit<u8>> = [:delete(0, 2), :delete(1, 3), :insert(4, "s"), :delete(-1, 0)]
+  expect buffer_of("cat").check(batch) fails OutOfRange { start: 4, end: 4, size: 3 }
+  expect after_batch("cat", batch) fails OutOfRange { start: 4, end: 4, size: 3 }
+}
+
 test "the sweep starts from the end that's nearer the gap, and a tie goes forward" {
   (gap, direction, moved, parked) = each(
     (0, Direction.forward, 7, 9),
@@ -158,6 +164,7 @@ fn check_batch(edit buffer: GapBuffer<Text>, changes: [Change]) {
     expect buffer.check(batch) fails Overlap { .. }
     _ = buffer.apply(batch) catch Overlap(clash) {
       expect clashes.has(clash) and buffer == before
+      expect buffer.check(batch) fails Overlap(clash)
       return
     }
 

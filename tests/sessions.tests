@@ -69,7 +69,12 @@ fn Session.edit_in_batch(edit self) {
 
   batch = changes.map(as_edit)
   expected = outcome_of(() => @plain.apply(changes))
-  expect (@buffer.check(batch) succeeds) == (expected is :swept(_))
+  match expected {
+    :swept(_) => expect @buffer.check(batch) succeeds
+    :out_of_range(range) => expect @buffer.check(batch) fails OutOfRange(range)
+    :overlap(pair) => expect @buffer.check(batch) fails Overlap(pair)
+  }
+
   expect outcome_of(() => @buffer.apply(batch)) == expected
 }
 
