@@ -1,0 +1,61 @@
+// Proves that the package's calls end, and don't panic.
+//
+// That depends on a caller's `make_blank` and on its items' cleanups, so it isn't claimed of the
+// generic functions. It's claimed here of buffers of Ints, which all three constructors can make.
+
+import ./gap_array { GapArray }
+import ./gap_buffer { GapBuffer }
+
+pub type Constructor = new | new_plain | new_by
+
+pub fn make(constructor: Constructor, take items: List<Int>, blank: Int) -> GapBuffer<Int> {
+  claim never panics
+  claim terminates
+
+  match constructor {
+    :new => GapBuffer.new(items, blank)
+    :new_plain => GapBuffer.new_plain(items, blank)
+    :new_by => GapBuffer.new_by(items, zero)
+  }
+}
+
+fn zero() -> Int { 0 }
+
+pub fn read_every_way(take buffer: GapBuffer<Int>, start: Int, end: Int) {
+  claim never panics
+  claim terminates
+
+  _ = (buffer.size(), buffer.capacity(), buffer.gap_position(), buffer.moved())
+  _ = buffer.get(start)
+  _ = buffer.slices(start, end) catch _ {}
+  _ = buffer.list()
+  _ = buffer.into_list()
+}
+
+pub type SingleEdit =
+  | insert(Int, Int)
+  | insert_all(Int, List<Int>)
+  | delete(Int, Int)
+  | replace(Int, Int, List<Int>)
+
+pub fn edit_once(edit buffer: GapBuffer<Int>, take change: SingleEdit) {
+  claim never panics except [GapArray.count_moves]
+  claim terminates
+
+  match take change {
+    :insert(at, item) => buffer.insert(at, item)
+    :insert_all(at, items) => buffer.insert_all(at, items)
+    :delete(start, end) => buffer.delete(start, end)
+    :replace(start, end, items) => buffer.replace(start, end, items)
+  }
+}
+
+// `get` lends out the item itself, so it can't have this claim of its own.
+pub fn change_in_place(edit buffer: GapBuffer<Int>, at: Int, new_item: Int) {
+  spec before = (old buffer).items()
+  claim buffer.items()
+    == if 0 <= at < before.size { before.with_item_at(at, new_item) } else { before }
+  claim buffer.gap_position() == old buffer.gap_position() and buffer.moved() == old buffer.moved()
+
+  if edit buffer.get(at) is some(item) { item = new_item }
+}
