@@ -32,6 +32,7 @@ pub fn check_range(start: Int, end: Int, size: Size) fails OutOfRange {
 // Checks a batch for a list of `size` items, and lists its edits from left to right.
 pub fn sort_edits<T: Owned>(edit edits: List<Edit<T>>, size: Size) fails OutOfRange | Overlap {
   claim succeeds == is_allowed(old edits, size)
+  claim added_by(edits) <= added_by(old edits)
   claim if order_of(old edits, size) fails refusal { fails refusal }
   claim if order_of(old edits, size) returns indexes {
     identical(edits, listed_by(indexes, old edits)) and is_in_order(edits, size)
@@ -47,6 +48,7 @@ pub fn sort_edits<T: Owned>(edit edits: List<Edit<T>>, size: Size) fails OutOfRa
   sorted.reserve_exact(order.size)
   for done, index in order {
     invariant edits.size == order.size and sorted.size == done
+    invariant added_by(sorted) + added_by(edits) == added_by(old edits)
     invariant every i in 0..order.size {
       identical(if i < done { sorted[i] } else { edits[order[i]] }, (old edits)[order[i]])
     }
@@ -149,6 +151,8 @@ internal spec fn Edit.items(self) -> [T] {
     :delete(_, _) => []
   }
 }
+
+pub spec fn added_by<T: Owned>(edits: [Edit<T>]) -> Int { edits.sum(change => change.items().size) }
 
 spec fn Edit.is_within(self, size: Int) -> Bool { 0 <= @range().0 <= @range().1 <= size }
 

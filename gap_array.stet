@@ -16,6 +16,7 @@ pub type GapArray<T: Owned> {
   blanks: Blanks<T>,
   pub readonly moved: Int = 0,
 } where gap_start < gap_end <= slots.size
+  claim @moved >= 0
 
 // The items in order, which is what the claims are about.
 pub spec fn GapArray.items(self) -> [T] { @slots[..@gap_start] + @slots[@gap_end..] }
@@ -139,7 +140,7 @@ fn GapArray.resize_gap(edit self, gap_size: Size) {
   claim identical(@items(), (old self).items()) and @gap_start == old @gap_start
   claim @gap_size() == gap_size and @moved == old @moved + @size()
 
-  @count_moves(@size())
+  @moved += @size()
   new_gap_end = @gap_start + gap_size
   if new_gap_end > @gap_end {
     // The new slots start as a second gap at the end, which is moved back to join the first.
@@ -161,10 +162,6 @@ inline fn GapArray.move_gap(edit self, to: Size) {
 
   gap_size = @gap_size()
   @blanks.shift(edit @slots, gap_size, @gap_start, to)
-  @count_moves((to - @gap_start).abs())
+  @moved += (to - @gap_start).abs()
   (@gap_start, @gap_end) = (to, to + gap_size)
 }
-
-// The total would overflow after 2^63 moves. It has a function of its own so that the claims can
-// allow that one panic, and no other.
-inline fn GapArray.count_moves(edit self, count: Size) { @moved += count }

@@ -7,9 +7,9 @@
 pub module
 
 import ./blanks { Blanks }
-import ./edits { check_range, is_allowed, last_to_first, listed_by, order_of, sort_edits }
+import ./edits { added_by, check_range, is_allowed, last_to_first, listed_by, order_of }
 import ./gap_array { GapArray }
-import ./planning { cheaper_plan, plan_counts_every_move, survey_of }
+import ./planning { cheaper_plan, plan_counts_every_move, sort_and_survey, survey_of }
 import ./shapes { Shape, new_shape }
 import ./sizing
 import ./sweeping { layout_of, sweep }
@@ -259,15 +259,12 @@ pub fn GapBuffer.apply(edit self, take batch: List<Edit<T>>) -> ignorable Sweep
 
   if batch.is_empty() { return Sweep { direction: :forward, moved: 0 } }
 
-  // Most batches are listed in order already.
-  survey = survey_of(batch, @size()) else {
-    sort_edits(edit batch, @size())
-    survey_of(batch, @size()) else panic("a sorted batch is out of order")
-  }
-
+  survey = sort_and_survey(edit batch, @size())
+  prove survey.is_within(@size(), added_by(old batch)) and @array.capacity() <= 1 << 48
   proof plan_counts_every_move(:forward, layout_of(@array), survey, @shape(), batch)
   proof plan_counts_every_move(:backward, layout_of(@array), survey, @shape(), batch)
   plan = cheaper_plan(layout_of(@array), survey)
+  prove 0 <= plan.peak_growth <= added_by(old batch) + @size()
   Sweep { direction: plan.direction, moved: sweep(edit @array, plan, batch) }
 }
 

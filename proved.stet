@@ -3,8 +3,13 @@
 // That depends on a caller's `make_blank` and on its items' cleanups, so it isn't claimed of the
 // generic functions. It's claimed here of buffers of Ints, which all three constructors can make.
 
-import ./gap_array { GapArray }
+import ./edits { Edit, added_by }
 import ./gap_buffer { GapBuffer }
+
+// Beyond these limits, a count could overflow. They aren't taken from sweeping.stet, so that
+// lowering one there fails the proof.
+const most_added = 1 << 48
+const most_moved = 9_000_000_000_000_000_000
 
 pub type Constructor = new | new_plain | new_by
 
@@ -39,7 +44,8 @@ pub type SingleEdit =
   | replace(Int, Int, List<Int>)
 
 pub fn edit_once(edit buffer: GapBuffer<Int>, take change: SingleEdit) {
-  claim never panics except [GapArray.count_moves]
+  require buffer.moved() <= most_moved
+  claim never panics
   claim terminates
 
   match take change {
@@ -48,6 +54,23 @@ pub fn edit_once(edit buffer: GapBuffer<Int>, take change: SingleEdit) {
     :delete(start, end) => buffer.delete(start, end)
     :replace(start, end, items) => buffer.replace(start, end, items)
   }
+}
+
+pub fn check_batch(buffer: GapBuffer<Int>, batch: [Edit<Int>]) {
+  proved require added_by(batch) <= most_added
+  claim never panics
+  claim terminates
+
+  buffer.check(batch)
+}
+
+pub fn apply_batch(edit buffer: GapBuffer<Int>, take batch: List<Edit<Int>>) {
+  proved require added_by(batch) <= most_added
+  require buffer.moved() <= most_moved
+  claim never panics
+  claim terminates
+
+  buffer.apply(batch)
 }
 
 // `get` lends out the item itself, so it can't have this claim of its own.

@@ -10,6 +10,11 @@ import ./gap_array { GapArray }
 import ./planning { Direction, Layout, Plan }
 import ./shapes { growth_of, parked_at, peak_growth_of, travel_of }
 
+// Within these limits, no count can overflow partway through a sweep. No machine has room for this
+// many new items, and this many moves would take decades.
+pub const most_added = 1 << 48
+pub const most_moved = 9_000_000_000_000_000_000
+
 pub fn layout_of<T: Owned>(array: GapArray<T>) -> Layout {
   Layout { size: array.size(), gap_position: array.gap_start, gap_size: array.gap_size() }
 }
@@ -17,6 +22,7 @@ pub fn layout_of<T: Owned>(array: GapArray<T>) -> Layout {
 // Moves the batch's items into the array, and returns how many of the array's items moved.
 pub fn sweep<T: Owned>(edit array: GapArray<T>, plan: Plan, take batch: List<Edit<T>>) -> Int {
   require not batch.is_empty()
+  require array.moved <= most_moved, plan.peak_growth <= array.size() + most_added
   proved require plan.peak_growth == peak_growth_of(plan.direction, batch)
   proved require is_in_order(batch, array.size())
   claim identical(array.items(), last_to_first((old array).items(), old batch))
@@ -35,11 +41,14 @@ pub fn sweep<T: Owned>(edit array: GapArray<T>, plan: Plan, take batch: List<Edi
 }
 
 fn sweep_forward<T: Owned>(edit array: GapArray<T>, take batch: List<Edit<T>>) {
+  proved require peak_growth_of(:forward, batch) < array.gap_size()
+  proved require array.moved + 2 * array.size() <= Int.max_value()
   proved require is_in_order(batch, array.size())
   claim identical(array.items(), last_to_first((old array).items(), old batch))
   claim array.capacity() == old array.capacity()
     and array.size() == old array.size() + growth_of(old batch)
   claim array.moved == old array.moved + travel_of(:forward, old array.gap_start, old batch)
+  claim array.moved <= old array.moved + 2 * old array.size()
   claim if old batch.size > 0 { array.gap_start == parked_at(:forward, old batch) }
 
   spec (original, edits) = (array.items(), batch)
@@ -53,11 +62,16 @@ fn sweep_forward<T: Owned>(edit array: GapArray<T>, take batch: List<Edit<T>>) {
       == old array.moved + travel_of(:forward, old array.gap_start, edits[..done])
     invariant array.gap_start
       == if done == 0 { old array.gap_start } else { edits[done - 1].range().1 + shift }
+    invariant array.moved <= old array.moved + 2 * old array.size()
 
     proof next_edit_forward(original, edits, done)
     (start, end, items) = replace(edit batch[done], :delete(0, 0)).into_parts()
+    prove 0 <= start + shift <= end + shift <= array.size()
     array.remove(start + shift, end + shift, (take item) => bin.add(item))
     shift += items.size - (end - start)
+    prove shift == growth_of(edits[..done + 1])
+    proof within_forward_peak(edits, done + 1)
+    prove items.size < array.gap_size()
     array.put_before_gap(items)
   }
 }
@@ -65,11 +79,14 @@ fn sweep_forward<T: Owned>(edit array: GapArray<T>, take batch: List<Edit<T>>) {
 // New items go behind the gap, so that it never has to pass them. The leftmost edit's go before it,
 // where a single edit would have left them.
 fn sweep_backward<T: Owned>(edit array: GapArray<T>, take batch: List<Edit<T>>) {
+  proved require peak_growth_of(:backward, batch) < array.gap_size()
+  proved require array.moved + 2 * array.size() <= Int.max_value()
   proved require is_in_order(batch, array.size())
   claim identical(array.items(), last_to_first((old array).items(), old batch))
   claim array.capacity() == old array.capacity()
     and array.size() == old array.size() + growth_of(old batch)
   claim array.moved == old array.moved + travel_of(:backward, old array.gap_start, old batch)
+  claim array.moved <= old array.moved + 2 * old array.size()
   claim if old batch.size > 0 { array.gap_start == parked_at(:backward, old batch) }
 
   spec (original, edits) = (array.items(), batch)
@@ -91,8 +108,13 @@ fn sweep_backward<T: Owned>(edit array: GapArray<T>, take batch: List<Edit<T>>) 
         edits[batch.size].range().0 + if batch.is_empty() { edits[0].items().size } else { 0 }
       }
 
+    invariant array.moved <= old array.moved + 2 * old array.size()
+
     (start, end, items) = change.into_parts()
+    prove 0 <= start <= end <= array.size()
     array.remove(start, end, (take item) => bin.add(item))
+    proof within_backward_peak(edits, batch.size)
+    prove items.size < array.gap_size()
     if batch.is_empty() { array.put_before_gap(items) } else { array.put_after_gap(items) }
   }
 }

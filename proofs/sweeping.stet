@@ -1,4 +1,5 @@
-// Why a forward sweep gives the same list as making the edits from last to first.
+// Why a forward sweep gives the same list as making the edits from last to first, and why a sweep
+// never runs out of room.
 
 part of sweeping
 
@@ -28,4 +29,21 @@ proof fn keeps_tail<T: Owned>(front: [T], tail: [T], edits: [Edit<T>]) {
     edited = front[..last.range().0] + last.items() + front[last.range().1..]
     keeps_tail(edited, tail, edits[..edits.size - 1])
   }
+}
+
+// At no point has a sweep grown the list by more than its peak, so the gap never closes.
+proof fn within_forward_peak<T: Owned>(edits: [Edit<T>], done: Int) {
+  require 0 <= done <= edits.size
+  decreases edits.size
+  claim growth_of(edits[..done]) <= peak_growth_of(:forward, edits)
+
+  if done < edits.size { within_forward_peak(edits[..edits.size - 1], done) }
+}
+
+proof fn within_backward_peak<T: Owned>(edits: [Edit<T>], left: Int) {
+  require 0 <= left <= edits.size
+  decreases edits.size
+  claim growth_of(edits[left..]) <= peak_growth_of(:backward, edits)
+
+  if left > 0 { within_backward_peak(edits[1..], left - 1) }
 }
