@@ -12,6 +12,9 @@ const least_gap_to_swap = 32
 const least_to_share = 1 << 17
 const share_size = 1 << 14
 
+// test/shared_moves.stet has its own copies, which have to change with these.
+expect (least_to_share, share_size) == (131_072, 16_384)
+
 // Copying a fixed number of slots needs no branch on a move's length, so a short move copies a
 // whole block. The shortest don't, since that would be wasteful if the items are large.
 const block = 64
