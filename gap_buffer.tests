@@ -110,6 +110,28 @@ test "deleted items are dropped, and not left in the gap" {
   expect buffer.array.gap().all(slot => slot == "")
 }
 
+fn no_line() -> Text { "" }
+
+test "the gap holds only blanks after any range is removed, wherever the gap was" {
+  lines = List.filled_by(20, i => "line {i}")
+  var full = if each(true, false) {
+    GapBuffer.new(lines, "")
+  } else {
+    GapBuffer.new_by(lines, no_line)
+  }
+
+  full.insert_all(each(0, 1, 10, 19, 20), [])
+  for end in 0..=20 {
+    for start in 0..=end {
+      var single = copy full, batched = copy full
+      single.delete(start, end)
+      batched.apply([:insert(0, ["first"]), :delete(start, end), :insert(20, ["last"])])
+      expect single.array.gap().all(slot => slot == "")
+      expect batched.array.gap().all(slot => slot == "")
+    }
+  }
+}
+
 // Each edit comes `kept` items after the one before it.
 data Draft { kept: u8, removed: u8, added: u8 }
 

@@ -1,7 +1,8 @@
-// Items that can't be copied, and that release something when they're dropped.
+// What a buffer holds on to: its array, and items that release something when they're dropped.
 
 import gap_buffer { Edit, GapBuffer }
 import io
+import sim
 
 port Synth {
   release(note: Int)
@@ -26,6 +27,14 @@ test "an item is dropped as soon as it's removed, and never by a move or a resiz
   expect voices.size() == 1 and voices.capacity() == 17
 }
 
+test "a short or long range is dropped, before, around or after the gap" {
+  var voices = GapBuffer.new_by(List.filled_by(100, voice), silence)
+  voices.insert_all(each(0, 40, 44, 100), [])
+  count = each(8, 9, 30)
+  voices.delete(40, 40 + count)
+  expect released() == List.filled_by(count, i => 40 + i)
+}
+
 fn no_file() -> io.Reader? { none }
 
 test "it holds items that have to stay on one thread" {
@@ -38,4 +47,21 @@ test "a long batch has dropped every item that it removes by the time it returns
   voices.insert_all(each(0, 300), [])
   voices.apply(List.filled_by(150, i => Edit<Voice?>.delete(2 * i, 2 * i + 1)))
   expect released() == List.filled_by(150, i => 2 * i)
+}
+
+// A List doesn't show its spare capacity, so `capacity` could be right while memory is wasted.
+test "growing asks for just the new slots, and shrinking gives them back" {
+  var buffer = GapBuffer<u8>.new([], blank: 0)
+
+  // The second round would allocate nothing if the first had kept its memory.
+  for _ in 0..2 {
+    for count in [10_000, 6000] {
+      var items = List<u8>.filled(count, 'x')
+      capacity = buffer.capacity()
+      allocated = sim.bytes_allocated(() => { buffer.insert_all(0, replace(edit items, [])) })
+      expect allocated == buffer.capacity() - capacity
+    }
+
+    buffer.delete(0, buffer.size())
+  }
 }
