@@ -257,6 +257,11 @@ pub fn GapBuffer.apply(edit self, take batch: List<Edit<T>>) -> ignorable Sweep
     }
   }
 
+  // However many edits there are, the work is a few passes over the items. And a batch whose new
+  // items would all fit in the gap never takes more memory.
+  claim if succeeds { result.moved <= 3 * old @size() + @size() }
+  claim if old @size() + added_by(old batch) < old @capacity() { @capacity() <= old @capacity() }
+
   if batch.is_empty() { return Sweep { direction: :forward, moved: 0 } }
 
   survey = sort_and_survey(edit batch, @size())
@@ -264,7 +269,7 @@ pub fn GapBuffer.apply(edit self, take batch: List<Edit<T>>) -> ignorable Sweep
   proof plan_counts_every_move(:forward, layout_of(@array), survey, @shape(), batch)
   proof plan_counts_every_move(:backward, layout_of(@array), survey, @shape(), batch)
   plan = cheaper_plan(layout_of(@array), survey)
-  prove 0 <= plan.peak_growth <= added_by(old batch) + @size()
+  prove 0 <= plan.peak_growth <= added_by(old batch)
   Sweep { direction: plan.direction, moved: sweep(edit @array, plan, batch) }
 }
 

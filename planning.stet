@@ -67,6 +67,7 @@ pub fn survey_of<T: Owned>(edits: [Edit<T>], size: Size) -> Survey? {
     invariant growth == growth_of(edits[..done])
     invariant 0 <= kept_between <= last.1
     invariant -last.1 <= lowest <= growth <= highest <= added_by(edits[..done])
+    invariant growth - lowest <= added_by(edits[..done])
     invariant highest == peak_growth_of(:forward, edits[..done])
     invariant growth - lowest == peak_growth_of(:backward, edits[..done])
 
@@ -138,4 +139,5 @@ pub spec fn Survey.is_within(self, size: Int, added: Int) -> Bool {
     and 0 <= @kept_between <= size
     and -size <= @lowest <= 0 <= @highest <= added
     and @lowest <= @growth <= @highest
+    and @growth - @lowest <= added
 }

@@ -12,8 +12,8 @@ import ./shapes { growth_of, parked_at, peak_growth_of, travel_of }
 
 // Within these limits, no count can overflow partway through a sweep. No machine has room for this
 // many new items, and this many moves would take decades.
-pub const most_added = 1 << 48
-pub const most_moved = 9_000_000_000_000_000_000
+const most_added = 1 << 48
+const most_moved = 9_000_000_000_000_000_000
 
 pub fn layout_of<T: Owned>(array: GapArray<T>) -> Layout {
   Layout { size: array.size(), gap_position: array.gap_start, gap_size: array.gap_size() }
@@ -22,11 +22,11 @@ pub fn layout_of<T: Owned>(array: GapArray<T>) -> Layout {
 // Moves the batch's items into the array, and returns how many of the array's items moved.
 pub fn sweep<T: Owned>(edit array: GapArray<T>, plan: Plan, take batch: List<Edit<T>>) -> Int {
   require not batch.is_empty()
-  require array.moved <= most_moved, plan.peak_growth <= array.size() + most_added
+  require array.moved <= most_moved, plan.peak_growth <= most_added
   proved require plan.peak_growth == peak_growth_of(plan.direction, batch)
   proved require is_in_order(batch, array.size())
   claim identical(array.items(), last_to_first((old array).items(), old batch))
-  claim result == array.moved - old array.moved
+  claim result == array.moved - old array.moved and result <= 3 * old array.size() + array.size()
   claim array.shape() == (old array).shape().after_sweep(plan.direction, old batch)
 
   moved_before = array.moved
