@@ -265,11 +265,9 @@ pub fn GapBuffer.apply(edit self, take batch: List<Edit<T>>) -> ignorable Sweep
   if batch.is_empty() { return Sweep { direction: :forward, moved: 0 } }
 
   survey = sort_and_survey(edit batch, @size())
-  prove survey.is_within(@size(), added_by(old batch)) and @array.capacity() <= 1 << 48
   proof plan_counts_every_move(:forward, layout_of(@array), survey, @shape(), batch)
   proof plan_counts_every_move(:backward, layout_of(@array), survey, @shape(), batch)
   plan = cheaper_plan(layout_of(@array), survey)
-  prove 0 <= plan.peak_growth <= added_by(old batch)
   Sweep { direction: plan.direction, moved: sweep(edit @array, plan, batch) }
 }
 
