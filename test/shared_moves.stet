@@ -28,6 +28,13 @@ fn check_moves<T: Owned + Copy + Equal>(
         panic("moving a gap of {gap_size} from {from} to {to} went wrong")
       }
     }
+
+    // A backward sweep makes the same move twice.
+    (left, right) = (max(0, size - 2 * distance), size - distance)
+    if buffer.apply([:insert(left, []), :insert(right, [])]).moved != size - left
+        or buffer.slices(0, size) != (items[..left], items[left..size]) {
+      panic("sweeping a gap of {gap_size} to {right} and then {left} went wrong")
+    }
   }
 }
 
