@@ -6,7 +6,7 @@ import sorted/numbers
 const packing = 1 << 31
 
 // Returns the keys' indexes, from the lowest key to the highest. Equal keys keep their order.
-pub fn sorted_indexes(take keys: List<Int>, highest: Int) -> List<Int> {
+internal fn sorted_indexes(take keys: List<Int>, highest: Int) -> List<Int> {
   proved require every key in keys { 0 <= key <= highest }
   claim is_sorting_of(result, old keys)
 

@@ -20,7 +20,7 @@ pub fn layout_of<T: Owned>(array: GapArray<T>) -> Layout {
 }
 
 // Moves the batch's items into the array, and returns how many of the array's items moved.
-pub fn sweep<T: Owned>(edit array: GapArray<T>, plan: Plan, take batch: List<Edit<T>>) -> Int {
+internal fn sweep<T: Owned>(edit array: GapArray<T>, plan: Plan, take batch: List<Edit<T>>) -> Int {
   require not batch.is_empty()
   require array.moved <= most_moved, plan.peak_growth <= most_added
   proved require plan.peak_growth == peak_growth_of(plan.direction, batch)

@@ -1,0 +1,35 @@
+#!/bin/sh
+# Adds the package to a new program, which has to pass `stet prove` and run. An importer has to
+# prove a `proved require` on any `pub` function again, even in a private module, and that fails if
+# it uses `new_by` for one item type and `new_plain` for another. So those functions are `internal`.
+set -eu
+package=$(pwd)
+work=$(mktemp -d)
+trap 'rm -rf "$work"' EXIT
+
+cd "$work"
+stet new importer tool empty
+cd importer
+stet add "$package" local/gap_buffer
+cat > src/main.stet <<'PROGRAM'
+import local/gap_buffer { GapBuffer }
+
+fn blank() -> Text { "" }
+
+fn main() {
+  var line = GapBuffer<u8>.new_plain("hello world", blank: 0)
+  line.insert(5, ',')
+  sweep = line.apply([:replace(0, 1, "J"), :insert(7, "big "), :delete(10, 11)])
+  Console.print("{sweep.direction}, {sweep.moved}")
+  var lines = GapBuffer<Text>.new_by(["a"], blank)
+  lines.apply([:delete(0, 1)])
+  Console.print("{lines.size()}")
+}
+PROGRAM
+
+stet prove
+stet run src/main.stet > answers
+diff - answers <<ANSWERS
+backward, 13
+0
+ANSWERS
