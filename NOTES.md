@@ -13,6 +13,7 @@
 5. The count that I'm given is the number of items that moved.
 6. I can read any range as at most two slices, and reading never moves the gap.
 7. The gap stays at my latest edit, and the array stays in proportion to my items.
+8. No position or batch that I pass makes a call panic or hang.
 
 ## Other rules
 - If both directions cost the same, the sweep goes forward.

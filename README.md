@@ -41,23 +41,34 @@ A bad range fails with `OutOfRange`. Items have to own their data, so use `Text`
 
 **Batches.** The edits may be listed in any order, and give the same list as making them from the last position to the first. They may touch. Inserts at one position keep their order, and go before a replacement that starts there. If two edits remove the same item, or one inserts strictly inside what another removes, the batch fails with `Overlap`, which has their indexes.
 
-**Moves.** An item counts as moved each time that the gap passes it, and each time that the array is resized. Putting an item in or removing it isn't a move. The array is resized to 1.5 × size + 16 slots, when the gap would close or when that would at least halve it.
+**Moves.** An item counts as moved each time that the gap passes it, and each time that the array is resized. Putting an item in or removing it isn't a move. The array is resized to 1.5 × size + 16 slots, when the gap would close or when that would more than halve it.
 
 **Cores.** A buffer from `new` or `new_plain` shares a move of 131,072 items or more among the cores, if its gap is at least that large. So a program that uses one links Stet's runtime for threads, which is about 1 MB. A buffer from `new_by` only uses the caller's thread.
 
 ## What's proved
-- Single edits, `get`, `slices`, `list` and `into_list` give what a plain list would.
+- A new buffer holds the items that it was given, with the gap after them.
+- Single edits, `get`, `slices`, `list` and `into_list` give what a plain list would. `slices` splits its range at the gap, and a change through `get` affects only that item.
 - A batch gives the same list as making its edits from last to first, whichever way it's swept.
 - An edit or a batch is refused exactly when it's out of range or two of its edits overlap, and then the buffer is unchanged.
-- A single edit leaves the gap after its new items. Unless it resizes the array, its count is the number of items between the gap and its range.
-- A batch's count is the lower of the two directions' planned costs, and a sweep counts just what was planned for it, including resizes.
+- `OutOfRange` names the first bad range that's listed. If there's none, `Overlap` names two edits that do overlap. `check` fails with the very same value as `apply`.
+- Every edit and batch leaves exactly the gap position, capacity and count that shapes.stet defines, including when it resizes the array. That file states the rules under Moves, and calls none of the code.
+- A batch is swept in the direction that moves fewer items, counting resizes, and forward on a tie. The array only grows if that sweep would close the gap.
+- However many edits a batch has, it moves at most 3 × its old size + its new size.
 - The array never has more than 3 × size + 32 slots.
+- On a buffer of Ints, every call ends and none panics, whatever positions it's given (proved.stet). That's while `moved()` is at most 9 × 10^18, for batches that add at most 2^48 items, and with a `make_blank` that just returns a constant. It doesn't cover running out of memory.
 
-The proofs cover calls that return, on buffers from all three constructors. They're checked for sample item types: at least Int, and for `apply` also u8, Char, Text and a record. They treat a move that's shared among cores as if its parts ran in order. Reads can't move the gap, since the compiler gives them no way to change the buffer.
+**Where the proofs stop.** They cover buffers from all three constructors, and apart from the last, they're about calls that return. They're checked for sample item types: at least Int, and for `apply` also u8, Char, Text and a record. They treat a move that's shared among cores as if its parts ran in order, and assume the claims of Stet's own libraries, such as its sort. Reads can't move the gap, since the compiler gives them no way to change the buffer.
 
-**Checked at run time:** that a sweep was given a large enough gap, and that indexes and counts are in range.
+**Checked at run time:** that a count doesn't overflow. A batch checks that before it changes anything.
 
-**Only tested,** mostly against a plain list: that no call panics, that each kind of edit in a batch is read as the right range and items, that a sweep asks for no more room than it needs, that a single edit's count matches the items whose slots changed, which edits an `Overlap` names, that resizes are rare, that a removed item has been dropped when its edit or batch returns, and that moves on real threads give the same answers. tests/plain_buffer.tests is a plain version of the whole package, and generated sessions compare every answer with it.
+**Only tested:**
+- That no call panics with other item types.
+- That a single edit's count matches the items whose slots changed, and that resizes are rare.
+- Which pair an `Overlap` names, if there are several.
+- That a removed item has been dropped when its edit or batch returns, and that a resize allocates just the new slots or gives the spare ones back.
+- That moves on real threads give the same answers. test/sessions.sh plays long sessions, and test/shared_moves.stet puts moves, gaps and resizes on each side of 131,072.
+
+tests/plain_buffer.tests is a plain version of the whole package, and generated sessions compare every answer with it.
 
 ## Speed
 These were timed on a shared machine with four cores, whose speed drifts by a third or more.
