@@ -65,3 +65,16 @@ test "growing asks for just the new slots, and shrinking gives them back" {
     buffer.delete(0, buffer.size())
   }
 }
+
+// How many bytes the array really takes. Growing only asks for those that it doesn't have yet.
+fn bytes_held_by(take buffer: GapBuffer<u8>) -> Int {
+  var items = List<u8>.filled(100_000, 'x')
+  allocated = sim.bytes_allocated(() => { buffer.insert_all(0, replace(edit items, [])) })
+  buffer.capacity() - allocated
+}
+
+test "a buffer of what's left of a long list doesn't keep the long list's memory" {
+  var items = List<u8>.filled(50_000, 'x')
+  items.truncate(10)
+  expect bytes_held_by(GapBuffer.new(take items, blank: 0)) == 31
+}
