@@ -78,3 +78,56 @@ test "a buffer of what's left of a long list doesn't keep the long list's memory
   items.truncate(10)
   expect bytes_held_by(GapBuffer.new(take items, blank: 0)) == 31
 }
+
+type Constructor = new | new_plain | new_by
+
+// `remake` gives up the buffer, and makes a new one of the first few of its items.
+type Step = insert(u8) | replace(u8, u8, u8) | apply(u8, u8, u8) | remake(Constructor, u8)
+
+fn zero() -> u8 { 0 }
+
+fn make(constructor: Constructor, take items: List<u8>) -> GapBuffer<u8> {
+  match constructor {
+    :new => GapBuffer.new(items, 0)
+    :new_plain => GapBuffer.new_plain(items, 0)
+    :new_by => GapBuffer.new_by(items, zero)
+  }
+}
+
+fn after_step(take buffer: GapBuffer<u8>, step: Step) -> GapBuffer<u8> {
+  size = buffer.size()
+  match step {
+    :insert(at) => _ = buffer.insert(min(at, size), 'x')
+    :replace(at, removed, added) =>
+      _ = buffer.replace(min(at, size), min(Int(at) + removed, size), List.filled(added, 'x'))
+    :apply(first, removed, last) => _ = buffer.apply([
+      :insert(0, List.filled(first, 'x')),
+      :delete(0, min(removed, size)),
+      :insert(size, List.filled(last, 'x')),
+    ])
+    :remake(constructor, kept) => {
+      var items = (take buffer).into_list()
+      items.truncate(kept)
+      return make(constructor, take items)
+    }
+  }
+
+  buffer
+}
+
+// This is what makes the proved limit on `capacity` a limit on memory.
+test "a buffer takes the memory of just its capacity, however it was made and edited" (
+  constructor: Constructor,
+  size: u8,
+  spare: u16,
+  steps: List<Step>,
+) {
+  var items = List<u8>.filled(size, 'x')
+  items.reserve_exact(spare)
+  var buffer = make(constructor, take items)
+  for step in steps { buffer = after_step(take buffer, step) }
+
+  // A copy would have no spare memory, so the buffer itself is measured.
+  capacity = buffer.capacity()
+  expect bytes_held_by(take buffer) == capacity
+}
