@@ -21,5 +21,6 @@
 - An empty batch changes nothing. An edit that adds and removes nothing still brings the gap to its position, and still overlaps a range that it's strictly inside.
 - A batch that's both out of range and overlapping fails with `OutOfRange`, for the first such edit that it lists.
 - The array grows before a sweep, to fit the most items that it will hold on the way, and shrinks after it. A resize counts every item once, whatever the allocator does.
+- A new buffer gives back its list's spare memory, which can briefly take a second copy of the list. That isn't counted as moves.
 - The gap always has at least one slot.
 - Removed items are dropped by the time their edit or batch returns, in no set order.

@@ -67,7 +67,8 @@ A claim of your own can rely on these, with one known exception. If your program
 - That no call panics with other item types.
 - That a single edit's count matches the items whose slots changed, and that resizes are rare.
 - Which pair an `Overlap` names, if there are several.
-- That a removed item has been dropped when its edit or batch returns, and that a resize allocates just the new slots or gives the spare ones back.
+- That a removed item has been dropped when its edit or batch returns.
+- That the array takes the memory of just its slots, even if it was made from a list with room to spare.
 - That moves on real threads give the same answers. test/sessions.sh plays long sessions, and test/shared_moves.stet puts moves, gaps and resizes on each side of 131,072.
 
 tests/plain_buffer.tests is a plain version of the whole package, and generated sessions compare every answer with it.

@@ -62,7 +62,7 @@ pub inline fn Blanks.one(self) -> T {
   }
 }
 
-// Adds `count` blanks to the end of the slots, with no spare capacity after them.
+// Adds `count` blanks to the end of the slots, and asks for no more memory than those need.
 pub fn Blanks.extend(self, edit slots: List<T>, count: Size) {
   claim slots.size == old slots.size + count
   claim identical(slots[..old slots.size], old slots)

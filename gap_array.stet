@@ -31,6 +31,9 @@ pub fn GapArray.new(take items: List<T>, gap_size: Size, take blanks: Blanks<T>)
   claim identical(result.items(), old items)
   claim result.gap_start == old items.size and result.gap_size() == gap_size and result.moved == 0
 
+  // The list may have room for far more than the gap. Shrinking it can take a copy, which is
+  // smaller without the blanks.
+  items.shrink_to_fit()
   gap_start = items.size
   blanks.extend(edit items, gap_size)
   GapArray { gap_start, gap_end: items.size, slots: items, blanks }
