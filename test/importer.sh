@@ -16,6 +16,12 @@ import local/gap_buffer { GapBuffer }
 
 fn blank() -> Text { "" }
 
+fn add_title(edit lines: GapBuffer<Text>) {
+  claim if succeeds { lines.size() == old lines.size() + 1 }
+
+  lines.insert(0, "title")
+}
+
 fn main() {
   var line = GapBuffer<u8>.new_plain("hello world", blank: 0)
   line.insert(5, ',')
@@ -23,6 +29,7 @@ fn main() {
   Console.print("{sweep.direction}, {sweep.moved}")
   var lines = GapBuffer<Text>.new_by(["a"], blank)
   lines.apply([:delete(0, 1)])
+  add_title(edit lines)
   Console.print("{lines.size()}")
 }
 PROGRAM
@@ -31,5 +38,5 @@ stet prove
 stet run src/main.stet > answers
 diff - answers <<ANSWERS
 backward, 13
-0
+1
 ANSWERS
