@@ -1,0 +1,44 @@
+#!/bin/sh
+# An importer proves the package's claims again, for its own item types and with just the
+# constructors that it uses. So this program has a type for each kind of item, uses only one
+# constructor for each type, and has claims that rely on what a single edit and a batch do.
+set -eu
+package=$(pwd)
+work=$(mktemp -d)
+trap 'rm -rf "$work"' EXIT
+
+cd "$work"
+stet new importer tool empty
+cd importer
+stet add "$package" local/gap_buffer
+cat > src/main.stet <<'PROGRAM'
+import local/gap_buffer { GapBuffer }
+
+unique type Ticket { number: Int }
+unique type Voice { note: Int } cleanup Console.print("released {note}")
+
+fn no_ticket() -> Ticket { Ticket { number: 0 } }
+
+fn silence() -> Voice? { none }
+
+fn replace_first<T: Owned>(edit buffer: GapBuffer<T>, take item: T) {
+  require buffer.size() > 0
+  claim succeeds and identical(buffer.items(), [old item] + (old buffer).items()[1..])
+
+  buffer.insert(1, item)
+  buffer.apply([:delete(0, 1)])
+}
+
+fn main() {
+  var lines = GapBuffer<Text>.new(["a"], "")
+  replace_first(edit lines, "b")
+  var levels = GapBuffer<F32>.new_plain([0.5], 0.0)
+  replace_first(edit levels, 1.0)
+  var tickets = GapBuffer.new_by([Ticket { number: 1 }], no_ticket)
+  replace_first(edit tickets, Ticket { number: 2 })
+  var voices = GapBuffer<Voice?>.new_by([Voice { note: 60 }], silence)
+  replace_first(edit voices, Voice { note: 62 })
+}
+PROGRAM
+
+stet prove
