@@ -59,7 +59,7 @@ A bad range fails with `OutOfRange`. Items have to own their data, so use `Text`
 
 **Where the proofs stop.** They cover buffers from all three constructors, and apart from the last, they're about calls that return. They're checked for sample item types: at least Int, and for `apply` also u8, Char, Text and a record. They treat a move that's shared among cores as if its parts ran in order, and assume the claims of Stet's own libraries, such as its sort. Reads can't move the gap, since the compiler gives them no way to change the buffer.
 
-A claim of your own can rely on these, with one known exception. If your program uses only `new_by` for one item type, and `new` or `new_plain` for another, its proof gets stuck on the claims in blanks.stet.
+A claim of your own can rely on these, with any constructor. In a program, something that `main` calls has to make a buffer of that item type, or the proof gets stuck on the claims in blanks.stet. One that's only made in a test isn't enough.
 
 **Checked at run time:** that indexes and counts are in range, wherever the compiler keeps a guard. A batch checks that its counts will fit before it changes anything.
 

@@ -52,6 +52,11 @@ pub fn Blanks.plain<T: Plain + Equal>(blank: T) -> Blanks<T> {
   })
 }
 
+pub fn Blanks.by_calling(take make_blank: fn() -> T) -> Blanks<T> {
+  _ = stand_ins<T>()  // Without this, an importer's claims about these items can't be proved.
+  :made_by(make_blank)
+}
+
 // Whether removed items have to give way to blanks. Plain ones own nothing, so they can stay.
 pub inline fn Blanks.are_needed(self) -> Bool { not (self is :copied(copier) and copier.is_plain) }
 

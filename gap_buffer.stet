@@ -53,7 +53,7 @@ pub fn GapBuffer.new_plain<T: Plain + Equal>(take items: List<T>, blank: T) -> G
 pub fn GapBuffer.new_by(take items: List<T>, take make_blank: fn() -> T) -> GapBuffer<T> {
   claim result.is_new(old items)
 
-  with_blanks(items, :made_by(make_blank))
+  with_blanks(items, Blanks.by_calling(make_blank))
 }
 
 fn with_blanks<T: Owned>(take items: List<T>, take blanks: Blanks<T>) -> GapBuffer<T> {

@@ -17,6 +17,17 @@ fn shifted<T: Owned>(
   after
 }
 
+// The prover gets stuck on a call of a stored function, unless the running program stores one of
+// that type. A program that only uses `new_by` for T makes no Copier of T, so it stores these
+// instead. They never go in a Copier, and are never called.
+fn stand_ins<T: Any + Owned>() -> (fn(edit [T], Size, Size, Size), fn([T]) -> List<T>) {
+  (no_shift, no_items)
+}
+
+fn no_shift<T: Any>(edit _slots: [T], _gap: Size, _from: Size, _to: Size) {}
+
+fn no_items<T: Any + Owned>(_slots: [T]) -> List<T> { [] }
+
 // A function that a program never calls is proved for Int, and proofs can't read a stored function
 // that only unused code makes. So this uses both kinds of Copier for Int, at build time.
 const sample_blanks = (Blanks<Int>.copies_of(1).one(), Blanks<Int>.plain(2).one())
