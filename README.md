@@ -37,7 +37,7 @@ A range runs from `start` up to but not including `end`.
 | `list()`, `into_list()` | Return all of the items, by copying them or by giving up the buffer. |
 | `size()`, `capacity()`, `gap_position()`, `moved()` | The number of items, of slots, of items before the gap, and of moves so far. |
 
-A bad range fails with `OutOfRange`. Items have to own their data, so use `Text` and not `Str`.
+A bad range fails with `OutOfRange`. A refused edit or batch drops the new items that it was given, so if they can't be copied, check first. Items have to own their data, so use `Text` and not `Str`.
 
 **Batches.** The edits may be listed in any order, and give the same list as making them from the last position to the first. They may touch. Inserts at one position keep their order, and go before a replacement that starts there. If two edits remove the same item, or one inserts strictly inside what another removes, the batch fails with `Overlap`, which has their indexes.
 
