@@ -29,7 +29,10 @@ fn no_shift<T: Any>(edit _slots: [T], _gap: Size, _from: Size, _to: Size) {}
 fn no_items<T: Any + Owned>(_slots: [T]) -> List<T> { [] }
 
 // A function that a program never calls is proved for Int, and proofs can't read a stored function
-// that only unused code makes. So this uses both kinds of Copier for Int, at build time.
-const sample_blanks = (Blanks<Int>.copies_of(1).one(), Blanks<Int>.plain(2).one())
+// that only unused code makes. So this uses each kind of Blanks for Int, at build time.
+const sample_blanks =
+  (Blanks<Int>.copies_of(1).one(), Blanks<Int>.plain(2).one(), Blanks<Int>.by_calling(three).one())
 
-claim sample_blanks == (1, 2)
+fn three() -> Int { 3 }
+
+claim sample_blanks == (1, 2, 3)
