@@ -1,9 +1,7 @@
 # Notes
 
 ## Open questions
-- **Is "last to first" by position, or by place in the batch?** It's taken to be by position, so a batch may list its edits in any order, and every position refers to the list as it was before the batch. For a batch that's listed from left to right, the two readings agree.
-- **Do edits that only touch overlap?** They're taken not to. Two edits overlap if they remove the same item, or if one inserts strictly inside what the other removes.
-- **What's in an empty slot?** Stet has no uninitialized memory, and slices of `T?` would be of little use, so the caller supplies a blank value, or a function that makes one.
+None.
 
 ## Rules that must always hold
 1. My items are what a plain list would hold after the same edits. Moving, growing or shrinking the gap never loses, repeats or reorders one, and I never see a blank.
@@ -14,8 +12,15 @@
 6. I can read any range as at most two slices, and reading never moves the gap.
 7. The gap stays at my latest edit, and the array stays in proportion to my items.
 8. No position or batch that I pass makes a call panic or hang.
+9. Undo gives me back exactly the list that I had before that step, and redo the one that I had after it, apart from my changes in place.
+10. No item is ever lost, repeated or dropped twice, in the list or in its history.
+11. An undo or redo never sweeps a batch from the dearer end, and its count is exact.
 
 ## Other rules
+- "Last to first" is by position. A batch may list its edits in any order, and every position refers to the list as it was before the batch.
+- Edits that only touch don't overlap. Two edits overlap if they remove the same item, or if one inserts strictly inside what the other removes.
+- The caller supplies the blank that fills an empty slot, or a function that makes one. Plain items needn't be wiped from the gap.
+- A refused edit or batch drops its new items.
 - If both directions cost the same, the sweep goes forward.
 - A batch leaves the gap after the new items of the edit that its sweep ends at, which is the leftmost for a backward sweep.
 - An empty batch changes nothing. An edit that adds and removes nothing still brings the gap to its position, and still overlaps a range that it's strictly inside.
@@ -23,4 +28,17 @@
 - The array grows before a sweep, to fit the most items that it will hold on the way, and shrinks after it. A resize counts every item once, whatever the allocator does.
 - A new buffer gives back its list's spare memory, which can briefly take a second copy of the list. That isn't counted as moves.
 - The gap always has at least one slot.
-- Removed items are dropped by the time their edit or batch returns, in no set order.
+- With a history limit of 0, removed items are dropped by the time their edit or batch returns, in no set order.
+
+### History
+- The limit counts undo and redo steps together. It starts at 0, and a negative one means 0. The oldest undo steps are forgotten first, and then the redo steps farthest from the present.
+- An edit or a batch that adds or removes an item is one step, and forgets all redo steps, even if the list looks the same afterward. One that's refused, or adds and removes nothing, leaves the history alone.
+- All that's done in a group is one step, which counts from its first change. Only the outermost group matters, one with no change isn't a step, and closing with none open does nothing.
+- Asking to undo or redo, or setting the limit, first closes all open groups, even if there's no step to take or the limit is the same.
+- Undo and redo return how many items moved, and add that to the total. With no step to take, they return none, and leave the items and the gap alone.
+- A batch is undone as one batch, which puts what each edit removed in place of what it added, and is redone as the batch that it was. Both leave out edits that added and removed nothing, and are swept like any batch, from where the gap is now. A single edit is a batch of one.
+- A group's edits and batches are undone one after another, newest first, and redone oldest first. Passing an item into or out of the history isn't a move.
+- The history holds the removed items themselves. They're dropped, in no set order, by the end of the call that forgets their step, or with the buffer, or by `into_list`.
+- A change in place isn't a step, and stays with its item through undo and redo.
+- The history's time and memory are in proportion to the edits and items that it records, and never to the list's length or the limit. A limit of 0 costs nothing.
+- A copy of a buffer has its own copy of the history.
