@@ -92,6 +92,20 @@ pub inline fn GapArray.remove(edit self, start: Size, end: Size, discard: fn(tak
   (@gap_start, @gap_end) = (start, new_gap_end)
 }
 
+// Returns the range's items, and leaves blanks in their places for an edit to remove. Nothing
+// moves, not even the gap.
+pub fn GapArray.take_out(edit self, start: Size, end: Size) -> List<T> {
+  require start <= end <= @size()
+
+  var taken = List<T>()
+  @blanks.extend(edit taken, end - start)
+  split = @gap_start.clamp(start, end)
+  gap_size = @gap_size()
+  swap_items(edit taken[..split - start], edit @slots[start..split])
+  swap_items(edit taken[split - start..], edit @slots[split + gap_size..end + gap_size])
+  taken
+}
+
 pub inline fn GapArray.put_one_before_gap(edit self, take item: T) {
   require @gap_size() > 1
   claim @is_filled_from(old self, [old item]) and @gap_start == old @gap_start + 1

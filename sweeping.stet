@@ -12,8 +12,8 @@ import ./shapes { growth_of, parked_at, peak_growth_of, travel_of }
 
 // Within these limits, no count can overflow partway through a sweep. No machine has room for this
 // many new items, and this many moves would take decades.
-const most_added = 1 << 48
-const most_moved = 9_000_000_000_000_000_000
+pub const most_added = 1 << 48
+pub const most_moved = 9_000_000_000_000_000_000
 
 pub fn layout_of<T: Owned>(array: GapArray<T>) -> Layout {
   Layout { size: array.size(), gap_position: array.gap_start, gap_size: array.gap_size() }

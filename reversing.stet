@@ -1,0 +1,50 @@
+// Makes a batch in a way that can be taken back.
+//
+// A batch's reverse is the batch that puts what each edit removed in place of what it added. It's
+// listed from left to right too, and holds the removed items themselves.
+
+import ./edits { Edit, is_in_order }
+import ./gap_array { GapArray }
+import ./planning { Plan }
+import ./shapes { peak_growth_of }
+import ./sweeping { most_added, most_moved, sweep }
+
+// Like `sweep`, and returns the batch's reverse. That's empty if no edit adds or removes an item.
+internal fn sweep_reversibly<T: Owned>(
+  edit array: GapArray<T>,
+  plan: Plan,
+  take batch: List<Edit<T>>,
+) -> List<Edit<T>> {
+  // `sweep` checks these too, but only after the items have been taken out.
+  require not batch.is_empty()
+  require array.moved <= most_moved, plan.peak_growth <= most_added
+  proved require plan.peak_growth == peak_growth_of(plan.direction, batch)
+  proved require is_in_order(batch, array.size())
+
+  reverse_batch = take_reverse(edit array, batch)
+  _ = sweep(edit array, plan, batch)
+  reverse_batch
+}
+
+// Takes out the items that the batch is about to remove, so that its sweep only drops blanks.
+fn take_reverse<T: Owned>(edit array: GapArray<T>, batch: [Edit<T>]) -> List<Edit<T>> {
+  var reverse_batch = List<Edit<T>>()
+  reverse_batch.reserve_exact(batch.count(change => adds_or_removes(change.extent())))
+  var shift = 0  // How far the edits so far will push the later positions.
+  for change in batch {
+    (start, end, added) = change.extent()
+    if adds_or_removes((start, end, added)) {
+      removed = array.take_out(start, end)
+      reverse_batch.push(:replace(start + shift, start + shift + added, removed))
+    }
+
+    shift += added - (end - start)
+  }
+
+  reverse_batch
+}
+
+fn adds_or_removes(extent: (Int, Int, Size)) -> Bool {
+  (start, end, added) = extent
+  start < end or added > 0
+}
