@@ -9,12 +9,14 @@ pub module
 import ./blanks { Blanks }
 import ./edits { added_by, check_range, is_allowed, last_to_first, listed_by, order_of }
 import ./gap_array { GapArray }
+import ./history { History }
 import ./planning { cheaper_plan, plan_counts_every_move, sort_and_survey, survey_of }
+import ./reversing { sweep_reversibly, take_reverse_of_one }
 import ./shapes { Shape, new_shape }
 import ./sizing
 import ./sweeping { layout_of, sweep }
 
-pub type GapBuffer<T: Owned> { array: GapArray<T> }
+pub type GapBuffer<T: Owned> { array: GapArray<T>, history: History<T> }
   // The array stays in proportion to the items.
   claim @array.capacity() <= 3 * @array.size() + 32
 
@@ -60,7 +62,7 @@ fn with_blanks<T: Owned>(take items: List<T>, take blanks: Blanks<T>) -> GapBuff
   claim result.is_new(old items)
 
   gap_size = sizing.fresh_gap(items.size)
-  GapBuffer { array: GapArray.new(items, gap_size, blanks) }
+  GapBuffer { array: GapArray.new(items, gap_size, blanks), history: History.new() }
 }
 
 spec fn GapBuffer.is_new(self, items: [T]) -> Bool {
@@ -130,7 +132,7 @@ pub fn GapBuffer.list<T: Owned + Copy>(self) -> List<T> {
   @array.before_gap() + @array.after_gap()
 }
 
-// Gives up the buffer for its items, without copying them.
+// Gives up the buffer for its items, without copying them. Those in its history are dropped.
 pub fn GapBuffer.into_list(take self) -> List<T> {
   claim identical(result, (old self).items())
 
@@ -152,6 +154,7 @@ pub inline fn GapBuffer.insert(edit self, at: Int, take item: T) -> ignorable In
 
   check_range(at, at, @size())
   moved_before = @moved()
+  if @history.is_kept() { @history.record(take_reverse_of_one(edit @array, at, at, 1)) }
   @array.make_room(1)
   @array.remove(at, at, drop)
   @array.put_one_before_gap(item)
@@ -175,7 +178,7 @@ pub fn GapBuffer.insert_all(edit self, at: Int, take items: List<T>) -> ignorabl
   @replace(at, at, items)
 }
 
-// Drops the items in the range, and leaves the gap where they were.
+// Removes the items in the range, and leaves the gap where they were.
 pub inline fn GapBuffer.delete(edit self, start: Int, end: Int) -> ignorable Int fails OutOfRange {
   claim succeeds == (0 <= start <= end <= old @size())
   claim if fails range { range == OutOfRange { start, end, size: old @size() } }
@@ -205,6 +208,10 @@ pub inline fn GapBuffer.replace(
 
   check_range(start, end, @size())
   moved_before = @moved()
+  if @history.is_kept() {
+    @history.record(take_reverse_of_one(edit @array, start, end, items.size))
+  }
+
   @array.make_room(items.size - (end - start))
   @array.remove(start, end, drop)
   @array.put_before_gap(items)
@@ -268,7 +275,14 @@ pub fn GapBuffer.apply(edit self, take batch: List<Edit<T>>) -> ignorable Sweep
   proof plan_counts_every_move(:forward, layout_of(@array), survey, @shape(), batch)
   proof plan_counts_every_move(:backward, layout_of(@array), survey, @shape(), batch)
   plan = cheaper_plan(layout_of(@array), survey)
-  Sweep { direction: plan.direction, moved: sweep(edit @array, plan, batch) }
+  moved_before = @moved()
+  if @history.is_kept() {
+    @history.record(sweep_reversibly(edit @array, plan, batch))
+  } else {
+    _ = sweep(edit @array, plan, batch)
+  }
+
+  Sweep { direction: plan.direction, moved: @moved() - moved_before }
 }
 
 // Fails as `apply` would. A refused batch is dropped, so ask first if its items can't be copied.
@@ -281,3 +295,23 @@ pub fn GapBuffer.check(self, batch: [Edit<T>]) fails OutOfRange | Overlap {
   if batch.is_empty() or survey_of(batch, @size()) is not none { return }
   _ = order_of(batch, @size())
 }
+
+// Sets how many steps the buffer keeps, to undo and to redo together. A step is an edit or a batch
+// that adds or removes an item. The limit starts at 0, and a negative one means 0.
+//
+// Whenever there are too many, the oldest undo steps are forgotten, and then the redo steps that
+// are farthest from the present.
+pub fn GapBuffer.set_history_limit(edit self, limit: Int) { @history.set_limit(limit) }
+
+// How many steps can be undone.
+pub fn GapBuffer.undo_count(self) -> Size { @history.undo_count() }
+
+// How many steps can be redone. A new step forgets them all.
+pub fn GapBuffer.redo_count(self) -> Size { @history.redo_count() }
+
+// Reverses the latest step, and returns how many items that moved, or none if there's no step.
+pub fn GapBuffer.undo(edit self) -> ignorable Int? { @history.undo(edit @array) }
+
+// Makes the latest undone step again, and returns how many items that moved, or none if there's no
+// step.
+pub fn GapBuffer.redo(edit self) -> ignorable Int? { @history.redo(edit @array) }

@@ -5,9 +5,18 @@
 
 import ./edits { Edit, is_in_order }
 import ./gap_array { GapArray }
-import ./planning { Plan }
+import ./planning { Plan, cheaper_plan, survey_of }
 import ./shapes { peak_growth_of }
-import ./sweeping { most_added, most_moved, sweep }
+import ./sweeping { layout_of, most_added, most_moved, sweep }
+
+// What takes the list to the one before it in its history, or the one after.
+pub type Step<T: Owned> = List<Edit<T>>
+
+// Makes a step, and returns the step that would take it back.
+internal fn replay<T: Owned>(edit array: GapArray<T>, take step: Step<T>) -> Step<T> {
+  survey = survey_of(step, array.size()) else panic("a recorded batch doesn't fit the list")
+  sweep_reversibly(edit array, cheaper_plan(layout_of(array), survey), step)
+}
 
 // Like `sweep`, and returns the batch's reverse. That's empty if no edit adds or removes an item.
 internal fn sweep_reversibly<T: Owned>(
@@ -42,6 +51,19 @@ fn take_reverse<T: Owned>(edit array: GapArray<T>, batch: [Edit<T>]) -> List<Edi
   }
 
   reverse_batch
+}
+
+// The same, for a single edit that's about to put `added` items in place of a range.
+pub fn take_reverse_of_one<T: Owned>(
+  edit array: GapArray<T>,
+  start: Size,
+  end: Size,
+  added: Size,
+) -> List<Edit<T>> {
+  require start <= end <= array.size()
+
+  if not adds_or_removes((start, end, added)) { return [] }
+  [:replace(start, start + added, array.take_out(start, end))]
 }
 
 fn adds_or_removes(extent: (Int, Int, Size)) -> Bool {

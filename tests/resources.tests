@@ -49,6 +49,47 @@ test "a long batch has dropped every item that it removes by the time it returns
   expect released() == List.filled_by(150, i => 2 * i)
 }
 
+test "the history holds a removed item until its step is forgotten, and drops it once" {
+  (p, q, r, s) = (1, 2, 3, 4)
+  {
+    var voices = GapBuffer.new_by([voice(p), voice(q), voice(r)], silence)
+    voices.set_history_limit(10)
+    voices.replace(1, 2, [voice(s)])
+    voices.undo()
+    expect notes_of(voices) == [p, q, r] and released() == []
+    voices.delete(0, 1)
+    expect released() == [s]
+    voices.set_history_limit(0)
+    expect released() == [p, s]
+  }
+
+  expect released() == [p, q, r, s]
+}
+
+fn notes_of(voices: GapBuffer<Voice?>) -> List<Int> {
+  List.filled_by(voices.size(), at => if voices.get(at) is some(some(held)) {
+    held.note
+  } else {
+    -1
+  })
+}
+
+test "a history's items are dropped with the buffer, or when it's given up for its items" {
+  var voices = GapBuffer.new_by(List.filled_by(4, voice), silence)
+  voices.set_history_limit(10)
+  voices.delete(0, 1)
+  voices.insert(0, voice(4))
+  voices.undo()
+  expect released() == []
+  if each(true, false) {
+    items = voices.into_list()
+    expect released() == [0, 4] and items.size == 3
+  } else {
+    drop(voices)
+    expect released() == [0, 1, 2, 3, 4]
+  }
+}
+
 // A List doesn't show its spare capacity, so `capacity` could be right while memory is wasted.
 test "growing asks for just the new slots, and shrinking gives them back" {
   var buffer = GapBuffer<u8>.new([], blank: 0)

@@ -1,0 +1,60 @@
+// The steps that can be undone and redone, and which of them are forgotten.
+
+import ./edits { Edit }
+import ./gap_array { GapArray }
+import ./reversing { Step, replay }
+
+// Each step is kept as what would take it, and the one that's nearest the present is last.
+pub type History<T: Owned> {
+  limit: Int = 0,
+  undos: Deque<Step<T>> = Deque(),
+  redos: Deque<Step<T>> = Deque(),
+}
+
+pub fn History.new() -> History<T> { History {} }
+
+pub fn History.is_kept(self) -> Bool { @limit > 0 }
+
+pub fn History.undo_count(self) -> Size { @undos.size }
+
+pub fn History.redo_count(self) -> Size { @redos.size }
+
+pub fn History.set_limit(edit self, limit: Int) {
+  @limit = max(limit, 0)
+  @forget_extra_steps()
+}
+
+// Records a change, given the batch that would take it back.
+pub fn History.record(edit self, take reverse_batch: List<Edit<T>>) {
+  if reverse_batch.is_empty() { return }
+  @redos.clear()
+  @undos.push_back(reverse_batch)
+  @forget_extra_steps()
+}
+
+fn History.forget_extra_steps(edit self) {
+  while @undos.size + @redos.size > @limit {
+    _ = if @undos.is_empty() { @redos.pop_front() } else { @undos.pop_front() }
+  }
+}
+
+// These return how many items moved, or none if there's no step to take.
+internal fn History.undo(edit self, edit array: GapArray<T>) -> Int? {
+  take_step(edit @undos, edit @redos, edit array)
+}
+
+internal fn History.redo(edit self, edit array: GapArray<T>) -> Int? {
+  take_step(edit @redos, edit @undos, edit array)
+}
+
+// Takes the nearest step on one side of the present, and leaves its reverse on the other.
+fn take_step<T: Owned>(
+  edit from: Deque<Step<T>>,
+  edit to: Deque<Step<T>>,
+  edit array: GapArray<T>,
+) -> Int? {
+  step = try from.pop_back()
+  moved_before = array.moved
+  to.push_back(replay(edit array, step))
+  array.moved - moved_before
+}

@@ -1,0 +1,129 @@
+// Examples of undo and redo.
+
+import gap_buffer { GapBuffer, OutOfRange, Overlap }
+
+fn blank() -> u8 { '_' }
+
+// Each test runs with each constructor.
+fn buffer_of(text: Str, limit: Int? = 10) -> GapBuffer<u8> {
+  var buffer = match each("new", "new_plain", "new_by") {
+    "new" => GapBuffer<u8>.new(copy text.bytes, blank())
+    "new_plain" => GapBuffer<u8>.new_plain(copy text.bytes, blank())
+    else => GapBuffer<u8>.new_by(copy text.bytes, blank)
+  }
+
+  if limit is some(steps) { buffer.set_history_limit(steps) }
+  buffer
+}
+
+// The text, with a bar where the gap is.
+fn shown(buffer: GapBuffer<u8>) -> Text {
+  (before, after) = buffer.slices(0, buffer.size())
+  "{before.utf8_lossy()}|{after.utf8_lossy()}"
+}
+
+fn counts(buffer: GapBuffer<u8>) -> (Int, Int) { (buffer.undo_count(), buffer.redo_count()) }
+
+fn type_at_end(edit buffer: GapBuffer<u8>, text: Str) {
+  for letter in text.bytes { buffer.insert(buffer.size(), letter) }
+}
+
+test "an edit and a batch are undone and redone from wherever the gap is" {
+  var buffer = buffer_of("hello world")
+  buffer.insert(5, ',')
+  buffer.apply([:replace(0, 1, "J"), :insert(7, "big "), :delete(10, 11)])
+  expect shown(buffer) == "J|ello, big word"
+  expect buffer.undo() == 9 and shown(buffer) == "hello, worl|d"
+  expect buffer.undo() == 5 and shown(buffer) == "hello| world"
+  expect buffer.undo() is none and shown(buffer) == "hello| world"
+  expect buffer.redo() == 0 and shown(buffer) == "hello,| world"
+  expect buffer.redo() == 13 and shown(buffer) == "J|ello, big word"
+  expect buffer.moved() == 46
+}
+
+test "edits that touch, or insert at one position, are undone and redone in their order" {
+  var buffer = buffer_of("abcdef")
+  buffer.apply([
+    :delete(2, 4),
+    :replace(4, 5, "Z"),
+    :delete(0, 2),
+    :insert(4, "X"),
+    :insert(4, "Y"),
+  ])
+  expect shown(buffer) == "|XYZf"
+  expect buffer.undo() == 0 and shown(buffer) == "abcde|f"
+  expect buffer.redo() == 0 and shown(buffer) == "|XYZf"
+}
+
+test "what's refused, or adds and removes nothing, leaves the history alone" {
+  var buffer = buffer_of("abc")
+  buffer.insert(3, 'd')
+  buffer.undo()
+  expect buffer.delete(2, 9) fails OutOfRange { .. }
+  expect buffer.apply([:delete(0, 2), :delete(1, 3)]) fails Overlap { .. }
+  buffer.apply([])
+  buffer.apply([:insert(1, ""), :replace(2, 2, "")])
+  buffer.delete(0, 0)
+  expect counts(buffer) == (0, 1) and shown(buffer) == "|abc"
+  expect buffer.redo() == 3 and shown(buffer) == "abcd|"
+  buffer.undo()
+  buffer.insert(0, 'x')
+  expect counts(buffer) == (1, 0) and shown(buffer) == "x|abc"
+}
+
+test "undo and redo leave out a batch's edits that added and removed nothing" {
+  var buffer = buffer_of("abcdef")
+  buffer.apply([:delete(0, 0), :replace(2, 3, "C"), :insert(6, "")])
+  expect shown(buffer) == "|abCdef"
+  expect buffer.undo() == 2 and shown(buffer) == "abc|def"
+  expect buffer.redo() == 0 and shown(buffer) == "abC|def"
+}
+
+test "the oldest undo steps are forgotten first, and then the farthest redo steps" {
+  var buffer = buffer_of("", limit: 3)
+  type_at_end(edit buffer, "abcde")
+  expect counts(buffer) == (3, 0)
+  buffer.undo()
+  buffer.undo()
+  expect shown(buffer) == "abc|" and counts(buffer) == (1, 2)
+  buffer.set_history_limit(1)
+  expect counts(buffer) == (0, 1)
+  expect buffer.redo() == 0 and shown(buffer) == "abcd|"
+  expect buffer.redo() is none
+}
+
+test "no step is kept if the limit was never set, or is 0 or negative" {
+  var buffer = buffer_of("", limit: each(none, 0, -1, Int.min_value()))
+  type_at_end(edit buffer, "abcde")
+  expect buffer.undo() is none and counts(buffer) == (0, 0) and shown(buffer) == "abcde|"
+}
+
+test "undo and redo resize the array as a batch would" {
+  items = List.filled_by(1000, i => i)
+  var buffer = GapBuffer.new(items, blank: -1)
+  buffer.set_history_limit(10)
+  expect buffer.delete(10, 1000) == 10 and buffer.capacity() == 31
+  expect buffer.undo() == 10 and buffer.list() == items
+  expect buffer.capacity() == 1516 and buffer.gap_position() == 1000
+  expect buffer.redo() == 10 and buffer.list() == items[..10] and buffer.capacity() == 31
+}
+
+test "a change in place isn't a step, and stays with its item" {
+  var buffer = buffer_of("abc")
+  buffer.replace(1, 2, "X")
+  if edit buffer.get(0) is some(letter) { letter = 'A' }
+  if edit buffer.get(1) is some(letter) { letter = 'Y' }
+  expect counts(buffer) == (1, 0)
+  buffer.undo()
+  expect shown(buffer) == "Ab|c"
+  buffer.redo()
+  expect shown(buffer) == "AY|c"
+}
+
+test "a copy of a buffer has a history of its own" {
+  var buffer = buffer_of("abc")
+  buffer.delete(0, 2)
+  var other = copy buffer
+  expect other.undo() == 0 and shown(other) == "ab|c" and counts(buffer) == (1, 0)
+  expect buffer.undo() == 0 and shown(buffer) == "ab|c"
+}
