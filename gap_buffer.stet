@@ -303,6 +303,13 @@ pub fn GapBuffer.check(self, batch: [Edit<T>]) fails OutOfRange | Overlap {
 // are farthest from the present.
 pub fn GapBuffer.set_history_limit(edit self, limit: Int) { @history.set_limit(limit) }
 
+// Makes one step of all the edits and batches until the group is closed. Groups nest, and only the
+// outermost matters. `undo`, `redo` and `set_history_limit` first close all that are open.
+pub fn GapBuffer.open_group(edit self) { @history.open_group() }
+
+// Closes the innermost open group, if there is one.
+pub fn GapBuffer.close_group(edit self) { @history.close_group() }
+
 // How many steps can be undone.
 pub fn GapBuffer.undo_count(self) -> Size { @history.undo_count() }
 

@@ -9,6 +9,8 @@ pub type History<T: Owned> {
   limit: Int = 0,
   undos: Deque<Step<T>> = Deque(),
   redos: Deque<Step<T>> = Deque(),
+  open_groups: Int = 0,
+  has_open_step: Bool = false,  // The open groups have made a change, which began the latest step.
 }
 
 pub fn History.new() -> History<T> { History {} }
@@ -20,15 +22,31 @@ pub fn History.undo_count(self) -> Size { @undos.size }
 pub fn History.redo_count(self) -> Size { @redos.size }
 
 pub fn History.set_limit(edit self, limit: Int) {
+  @close_all_groups()
   @limit = max(limit, 0)
   @forget_extra_steps()
 }
 
+pub fn History.open_group(edit self) { @open_groups += 1 }
+
+pub fn History.close_group(edit self) {
+  if @open_groups > 1 { @open_groups -= 1 } else { @close_all_groups() }
+}
+
+fn History.close_all_groups(edit self) { (@open_groups, @has_open_step) = (0, false) }
+
 // Records a change, given the batch that would take it back.
 pub fn History.record(edit self, take reverse_batch: List<Edit<T>>) {
   if reverse_batch.is_empty() { return }
+  if @has_open_step {
+    edit step = @undos.last() else panic("an open step was forgotten")
+    step.push(reverse_batch)
+    return
+  }
+
   @redos.clear()
-  @undos.push_back(reverse_batch)
+  @undos.push_back([reverse_batch])
+  @has_open_step = @open_groups > 0
   @forget_extra_steps()
 }
 
@@ -40,10 +58,12 @@ fn History.forget_extra_steps(edit self) {
 
 // These return how many items moved, or none if there's no step to take.
 internal fn History.undo(edit self, edit array: GapArray<T>) -> Int? {
+  @close_all_groups()
   take_step(edit @undos, edit @redos, edit array)
 }
 
 internal fn History.redo(edit self, edit array: GapArray<T>) -> Int? {
+  @close_all_groups()
   take_step(edit @redos, edit @undos, edit array)
 }
 

@@ -9,13 +9,21 @@ import ./planning { Plan, cheaper_plan, survey_of }
 import ./shapes { peak_growth_of }
 import ./sweeping { layout_of, most_added, most_moved, sweep }
 
-// What takes the list to the one before it in its history, or the one after.
-pub type Step<T: Owned> = List<Edit<T>>
+// The batches that take the list to the one before it in its history, or the one after. The last of
+// them is made first.
+pub type Step<T: Owned> = List<List<Edit<T>>>
 
 // Makes a step, and returns the step that would take it back.
 internal fn replay<T: Owned>(edit array: GapArray<T>, take step: Step<T>) -> Step<T> {
-  survey = survey_of(step, array.size()) else panic("a recorded batch doesn't fit the list")
-  sweep_reversibly(edit array, cheaper_plan(layout_of(array), survey), step)
+  var reverse_step = Step<T>()
+  reverse_step.reserve_exact(step.size)
+  while step.pop() is some(batch) { reverse_step.push(replay_batch(edit array, batch)) }
+  reverse_step
+}
+
+fn replay_batch<T: Owned>(edit array: GapArray<T>, take batch: List<Edit<T>>) -> List<Edit<T>> {
+  survey = survey_of(batch, array.size()) else panic("a recorded batch doesn't fit the list")
+  sweep_reversibly(edit array, cheaper_plan(layout_of(array), survey), batch)
 }
 
 // Like `sweep`, and returns the batch's reverse. That's empty if no edit adds or removes an item.

@@ -5,13 +5,14 @@ fn text_of(array: GapArray<u8>) -> Text { (array.before_gap() + array.after_gap(
 test "a batch's reverse puts back what it removed, and has that batch as its own reverse" {
   var array = GapArray<u8>.new("abcdef", 16, Blanks<u8>.copies_of('_'))
   gap = each(0..=6)
-  expect replay(edit array, [:insert(gap, "")]) == [] and array.gap_start == gap
+  expect replay_batch(edit array, [:insert(gap, "")]) == [] and array.gap_start == gap
 
-  undo = replay(edit array, [:delete(0, 3), :delete(3, 3), :insert(4, "XY"), :replace(4, 6, "Z")])
+  undo =
+    replay_batch(edit array, [:delete(0, 3), :delete(3, 3), :insert(4, "XY"), :replace(4, 6, "Z")])
   expect text_of(array) == "dXYZ"
   expect undo == [:replace(0, 0, "abc"), :replace(1, 3, ""), :replace(3, 4, "ef")]
 
-  redo = replay(edit array, undo)
+  redo = replay_batch(edit array, undo)
   expect text_of(array) == "abcdef"
   expect redo == [:replace(0, 3, ""), :replace(4, 4, "XY"), :replace(4, 6, "Z")]
 }

@@ -64,6 +64,8 @@ test "what's refused, or adds and removes nothing, leaves the history alone" {
   buffer.apply([])
   buffer.apply([:insert(1, ""), :replace(2, 2, "")])
   buffer.delete(0, 0)
+  buffer.open_group()
+  buffer.close_group()
   expect counts(buffer) == (0, 1) and shown(buffer) == "|abc"
   expect buffer.redo() == 3 and shown(buffer) == "abcd|"
   buffer.undo()
@@ -126,4 +128,57 @@ test "a copy of a buffer has a history of its own" {
   var other = copy buffer
   expect other.undo() == 0 and shown(other) == "ab|c" and counts(buffer) == (1, 0)
   expect buffer.undo() == 0 and shown(buffer) == "ab|c"
+}
+
+test "nested groups make one step, and an undo closes them" {
+  var buffer = buffer_of("ab")
+  buffer.open_group()
+  buffer.insert(2, 'c')
+  buffer.open_group()
+  buffer.insert(3, 'd')
+  buffer.close_group()
+  buffer.delete(0, 1)
+  expect shown(buffer) == "|bcd" and counts(buffer) == (1, 0)
+  expect buffer.undo() == 2 and shown(buffer) == "ab|"
+  expect buffer.redo() == 3 and shown(buffer) == "|bcd"
+  buffer.insert(0, 'x')
+  buffer.insert(1, 'y')
+  expect counts(buffer) == (3, 0)
+}
+
+test "a group counts from its first change, and is a step even if its changes cancel" {
+  var buffer = buffer_of("", limit: 2)
+  type_at_end(edit buffer, "ab")
+  buffer.undo()
+  buffer.open_group()
+  buffer.delete(0, 0)
+  expect counts(buffer) == (1, 1)
+  buffer.insert(1, 'x')
+  expect counts(buffer) == (2, 0)
+  buffer.delete(1, 2)
+  buffer.close_group()
+  expect buffer.undo() == 0 and shown(buffer) == "a|" and counts(buffer) == (1, 1)
+}
+
+test "closing with no group open does nothing, and groups in a row are separate steps" {
+  var buffer = buffer_of("", limit: 2)
+  buffer.close_group()
+  for word in ["one ", "two ", "three"] {
+    buffer.open_group()
+    type_at_end(edit buffer, word)
+    buffer.close_group()
+  }
+
+  while buffer.undo() is not none {}
+  expect shown(buffer) == "one |" and counts(buffer) == (0, 2)
+}
+
+test "a redo with no step to take, or setting the same limit, closes all groups" {
+  var buffer = buffer_of("")
+  buffer.open_group()
+  buffer.open_group()
+  type_at_end(edit buffer, "ab")
+  if each(true, false) { expect buffer.redo() is none } else { buffer.set_history_limit(10) }
+  type_at_end(edit buffer, "cd")
+  expect counts(buffer) == (3, 0)
 }
