@@ -2,7 +2,11 @@
 
 import gap_buffer { Edit, GapBuffer }
 import io
+import random
 import sim
+
+import ./plain_buffer { Change }
+import ./plain_history { PlainHistory }
 
 port Synth {
   release(note: Int)
@@ -87,6 +91,58 @@ test "a history's items are dropped with the buffer, or when it's given up for i
   } else {
     drop(voices)
     expect released() == [0, 1, 2, 3, 4]
+  }
+}
+
+test "an item is dropped just once, as soon as no undo or redo could bring it back" (seed: Int) {
+  var rng = random.new(seed), plain = PlainHistory.new(List.filled_by(12, i => i))
+  var voices = GapBuffer.new_by(List.filled_by(12, voice), silence)
+  for round in 0..30 {
+    match if round == 0 { 0 } else { rng.below(12) } {
+      0 => {
+        limit = rng.below(6)
+        voices.set_history_limit(limit)
+        plain.set_limit(limit)
+      }
+      1 => {
+        voices.open_group()
+        plain.open_group()
+      }
+      2..=4 => expect voices.undo() == plain.undo()
+      5 => expect voices.redo() == plain.redo()
+      else => replace_some(edit voices, edit plain, edit rng)
+    }
+
+    // Each note is its own id.
+    held = Set.of(plain.ids.items + plain.steps.flat_map(step => step.held()))
+    expect notes_of(voices) == plain.items()
+    expect released() == plain.values.filter(note => not held.has(note))
+  }
+
+  drop(voices)
+  expect released() == plain.values
+}
+
+// Makes a single edit, or a batch of two.
+fn replace_some(
+  edit voices: GapBuffer<Voice?>,
+  edit plain: PlainHistory<Int>,
+  edit rng: random.Rng,
+) {
+  var changes = List<Change<Int>>(), at = 0, note = plain.values.size
+  for _ in 0..=rng.below(2) {
+    start = min(at + rng.below(4), voices.size())
+    at = min(start + rng.below(12), voices.size())
+    items = List.filled_by(rng.below(12), i => note + i)
+    note += items.size
+    changes.push(Change { start, end: at, items })
+  }
+
+  _ = plain.apply(changes)
+  if changes is [only] {
+    voices.replace(only.start, only.end, only.items.map(voice))
+  } else {
+    voices.apply(changes.map(one => Edit<Voice?>.replace(one.start, one.end, one.items.map(voice))))
   }
 }
 

@@ -3,7 +3,8 @@
 import gap_buffer { Edit, GapBuffer, OutOfRange, Overlap, Sweep }
 import random { Rng }
 
-import ./plain_buffer { Change, PlainBuffer }
+import ./plain_buffer { Change }
+import ./plain_history { PlainHistory }
 
 type Outcome = swept(Sweep) | out_of_range(OutOfRange) | overlap(Overlap)
 
@@ -20,7 +21,7 @@ fn outcome_of(call: fn() -> Sweep fails OutOfRange | Overlap) -> Outcome {
 
 type Session<T: Owned + Copy + Equal> {
   buffer: GapBuffer<T>,
-  plain: PlainBuffer<T>,
+  plain: PlainHistory<T>,
   rng: Rng,
   item_of: fn(Int) -> T,
 }
@@ -99,10 +100,40 @@ fn Session.step(edit self) {
   }
 }
 
+fn Session.set_limit(edit self, limit: Int) {
+  @buffer.set_history_limit(limit)
+  @plain.set_limit(limit)
+}
+
+fn Session.step_with_history(edit self) {
+  match @rng.below(24) {
+    0 => @set_limit([-1, 1, 2, 3, 5, 10, 100, Int.max_value()][@rng.below(8)])
+    1..=2 => {
+      @buffer.open_group()
+      @plain.open_group()
+    }
+    3..=4 => {
+      @buffer.close_group()
+      @plain.close_group()
+    }
+    5..=6 if @buffer.size() > 0 => {
+      // The items that were last added are just before the gap.
+      at = (@buffer.gap_position() - @rng.below(3)).clamp(0, @buffer.size() - 1)
+      changed = @item_of(@rng.below(1_000_000))
+      if edit @buffer.get(at) is some(item) { item = changed }
+      @plain.set(at, changed)
+    }
+    7..=9 => for _ in 0..=@rng.below(4) { expect @buffer.undo() == @plain.undo() }
+    10..=12 => for _ in 0..=@rng.below(3) { expect @buffer.redo() == @plain.redo() }
+    else => @step()
+  }
+}
+
 fn Session.expect_agreement(self) {
-  expect @buffer.capacity() == @plain.capacity and @buffer.moved() == @plain.moved
-  expect @buffer.slices(0, @buffer.size())
-    == (@plain.items[..@plain.gap], @plain.items[@plain.gap..])
+  (items, gap) = (@plain.items(), @plain.ids.gap)
+  expect @buffer.capacity() == @plain.ids.capacity and @buffer.moved() == @plain.ids.moved
+  expect @buffer.slices(0, @buffer.size()) == (items[..gap], items[gap..])
+  expect (@buffer.undo_count(), @buffer.redo_count()) == @plain.counts()
 }
 
 fn play<T: Owned + Copy + Equal>(
@@ -112,13 +143,19 @@ fn play<T: Owned + Copy + Equal>(
 ) {
   var rng = random.new(seed)
   items = List.filled_by(rng.below(3) * rng.below(500), i => item_of(i))
-  var session = Session { buffer: new_buffer(items), plain: PlainBuffer.new(items), rng, item_of }
+  var session = Session { buffer: new_buffer(items), plain: PlainHistory.new(items), rng, item_of }
   for _ in 0..60 {
     session.step()
     session.expect_agreement()
   }
 
-  expect session.buffer.into_list() == session.plain.items
+  session.set_limit(100)
+  for _ in 0..60 {
+    session.step_with_history()
+    session.expect_agreement()
+  }
+
+  expect session.buffer.into_list() == session.plain.items()
 }
 
 data Step { note: u8, length: u16, offset: i32 }
