@@ -3,12 +3,13 @@
 import ./edits { Edit }
 import ./gap_array { GapArray }
 import ./reversing { Step, replay }
+import ./stack { Stack }
 
 // Each step is kept as what would take it, and the one that's nearest the present is last.
 pub type History<T: Owned> {
   limit: Int = 0,
-  undos: Deque<Step<T>> = Deque(),
-  redos: Deque<Step<T>> = Deque(),
+  undos: Stack<Step<T>> = Stack.new(),
+  redos: Stack<Step<T>> = Stack.new(),
   open_groups: Int = 0,
   has_open_step: Bool = false,  // The open groups have made a change, which began the latest step.
 }
@@ -17,9 +18,9 @@ pub fn History.new() -> History<T> { History {} }
 
 pub fn History.is_kept(self) -> Bool { @limit > 0 }
 
-pub fn History.undo_count(self) -> Size { @undos.size }
+pub fn History.undo_count(self) -> Size { @undos.size() }
 
-pub fn History.redo_count(self) -> Size { @redos.size }
+pub fn History.redo_count(self) -> Size { @redos.size() }
 
 pub fn History.set_limit(edit self, limit: Int) {
   @close_all_groups()
@@ -39,20 +40,20 @@ fn History.close_all_groups(edit self) { (@open_groups, @has_open_step) = (0, fa
 pub fn History.record(edit self, take reverse_batch: List<Edit<T>>) {
   if reverse_batch.is_empty() { return }
   if @has_open_step {
-    edit step = @undos.last() else panic("an open step was forgotten")
+    edit step = @undos.newest() else panic("an open step was forgotten")
     step.push(reverse_batch)
     return
   }
 
-  @redos.clear()
-  @undos.push_back([reverse_batch])
+  @redos = Stack.new()
+  @undos.push([reverse_batch])
   @has_open_step = @open_groups > 0
   @forget_extra_steps()
 }
 
 fn History.forget_extra_steps(edit self) {
-  while @undos.size + @redos.size > @limit {
-    _ = if @undos.is_empty() { @redos.pop_front() } else { @undos.pop_front() }
+  while @undos.size() + @redos.size() > @limit {
+    if @undos.size() > 0 { @undos.drop_oldest() } else { @redos.drop_oldest() }
   }
 }
 
@@ -69,12 +70,12 @@ internal fn History.redo(edit self, edit array: GapArray<T>) -> Int? {
 
 // Takes the nearest step on one side of the present, and leaves its reverse on the other.
 fn take_step<T: Owned>(
-  edit from: Deque<Step<T>>,
-  edit to: Deque<Step<T>>,
+  edit from: Stack<Step<T>>,
+  edit to: Stack<Step<T>>,
   edit array: GapArray<T>,
 ) -> Int? {
-  step = try from.pop_back()
+  step = try from.pop()
   moved_before = array.moved
-  to.push_back(replay(edit array, step))
+  to.push(replay(edit array, step))
   array.moved - moved_before
 }
