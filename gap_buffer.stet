@@ -11,12 +11,14 @@ import ./edits { added_by, check_range, is_allowed, last_to_first, listed_by, or
 import ./gap_array { GapArray }
 import ./history { History }
 import ./planning { cheaper_plan, plan_counts_every_move, sort_and_survey, survey_of }
-import ./reversing { sweep_reversibly, take_reverse_of_one }
+import ./reversing { sweep_reversibly }
 import ./shapes { Shape, new_shape }
 import ./sizing
 import ./sweeping { layout_of, sweep }
 
-pub type GapBuffer<T: Owned> { array: GapArray<T>, history: History<T> }
+// There's no history while its limit is 0. Groups needn't be counted then, since setting a limit
+// would close them.
+pub type GapBuffer<T: Owned> { array: GapArray<T>, history: History<T>? = none }
   // The array stays in proportion to the items.
   claim @array.capacity() <= 3 * @array.size() + 32
 
@@ -36,7 +38,10 @@ spec fn GapBuffer.shape(self) -> Shape { @array.shape() }
 
 // Makes a buffer of the items, with the gap after them. The gap is filled with copies of `blank`,
 // which can't be read back, so choose a cheap value such as 0 or "".
-pub fn GapBuffer.new<T: Owned + Copy + Equal>(take items: List<T>, blank: T) -> GapBuffer<T> {
+pub inline fn GapBuffer.new<T: Owned + Copy + Equal>(
+  take items: List<T>,
+  blank: T,
+) -> GapBuffer<T> {
   claim result.is_new(old items)
 
   with_blanks(items, Blanks.copies_of(blank))
@@ -44,7 +49,7 @@ pub fn GapBuffer.new<T: Owned + Copy + Equal>(take items: List<T>, blank: T) -> 
 
 // Like `new`, and faster, for items that own no memory, such as numbers, Chars and small records of
 // them. They're copied across the gap in bulk, and a removed one isn't wiped from it.
-pub fn GapBuffer.new_plain<T: Plain + Equal>(take items: List<T>, blank: T) -> GapBuffer<T> {
+pub inline fn GapBuffer.new_plain<T: Plain + Equal>(take items: List<T>, blank: T) -> GapBuffer<T> {
   claim result.is_new(old items)
 
   with_blanks(items, Blanks.plain(blank))
@@ -52,17 +57,18 @@ pub fn GapBuffer.new_plain<T: Plain + Equal>(take items: List<T>, blank: T) -> G
 
 // Like `new`, for items that can't be copied or compared. It calls `make_blank` for each empty
 // slot.
-pub fn GapBuffer.new_by(take items: List<T>, take make_blank: fn() -> T) -> GapBuffer<T> {
+pub inline fn GapBuffer.new_by(take items: List<T>, take make_blank: fn() -> T) -> GapBuffer<T> {
   claim result.is_new(old items)
 
   with_blanks(items, Blanks.by_calling(make_blank))
 }
 
-fn with_blanks<T: Owned>(take items: List<T>, take blanks: Blanks<T>) -> GapBuffer<T> {
+// This and the constructors are inline so that the compiler can see when a buffer has no history.
+inline fn with_blanks<T: Owned>(take items: List<T>, take blanks: Blanks<T>) -> GapBuffer<T> {
   claim result.is_new(old items)
 
   gap_size = sizing.fresh_gap(items.size)
-  GapBuffer { array: GapArray.new(items, gap_size, blanks), history: History.new() }
+  GapBuffer { array: GapArray.new(items, gap_size, blanks) }
 }
 
 spec fn GapBuffer.is_new(self, items: [T]) -> Bool {
@@ -154,7 +160,7 @@ pub inline fn GapBuffer.insert(edit self, at: Int, take item: T) -> ignorable In
 
   check_range(at, at, @size())
   moved_before = @moved()
-  if @history.is_kept() { @history.record(take_reverse_of_one(edit @array, at, at, 1)) }
+  if edit @history is some(history) { history.record_edit(edit @array, at, at, 1) }
   @array.make_room(1)
   @array.remove(at, at, drop)
   @array.put_one_before_gap(item)
@@ -208,10 +214,7 @@ pub inline fn GapBuffer.replace(
 
   check_range(start, end, @size())
   moved_before = @moved()
-  if @history.is_kept() {
-    @history.record(take_reverse_of_one(edit @array, start, end, items.size))
-  }
-
+  if edit @history is some(history) { history.record_edit(edit @array, start, end, items.size) }
   @array.make_room(items.size - (end - start))
   @array.remove(start, end, drop)
   @array.put_before_gap(items)
@@ -276,8 +279,8 @@ pub fn GapBuffer.apply(edit self, take batch: List<Edit<T>>) -> ignorable Sweep
   proof plan_counts_every_move(:backward, layout_of(@array), survey, @shape(), batch)
   plan = cheaper_plan(layout_of(@array), survey)
   moved_before = @moved()
-  if @history.is_kept() {
-    @history.record(sweep_reversibly(edit @array, plan, batch))
+  if edit @history is some(history) {
+    history.record(sweep_reversibly(edit @array, plan, batch))
   } else {
     _ = sweep(edit @array, plan, batch)
   }
@@ -301,24 +304,40 @@ pub fn GapBuffer.check(self, batch: [Edit<T>]) fails OutOfRange | Overlap {
 //
 // Whenever there are too many, the oldest undo steps are forgotten, and then the redo steps that
 // are farthest from the present.
-pub fn GapBuffer.set_history_limit(edit self, limit: Int) { @history.set_limit(limit) }
+pub fn GapBuffer.set_history_limit(edit self, limit: Int) {
+  if limit <= 0 {
+    @history = none
+  } else if edit @history is some(history) {
+    history.set_limit(limit)
+  } else {
+    @history = History.new(limit)
+  }
+}
 
 // Makes one step of all the edits and batches until the group is closed. Groups nest, and only the
 // outermost matters. `undo`, `redo` and `set_history_limit` first close all that are open.
-pub fn GapBuffer.open_group(edit self) { @history.open_group() }
+pub fn GapBuffer.open_group(edit self) {
+  if edit @history is some(history) { history.open_group() }
+}
 
 // Closes the innermost open group, if there is one.
-pub fn GapBuffer.close_group(edit self) { @history.close_group() }
+pub fn GapBuffer.close_group(edit self) {
+  if edit @history is some(history) { history.close_group() }
+}
 
 // How many steps can be undone.
-pub fn GapBuffer.undo_count(self) -> Size { @history.undo_count() }
+pub fn GapBuffer.undo_count(self) -> Size { @history?.undo_count() else 0 }
 
 // How many steps can be redone. A new step forgets them all.
-pub fn GapBuffer.redo_count(self) -> Size { @history.redo_count() }
+pub fn GapBuffer.redo_count(self) -> Size { @history?.redo_count() else 0 }
 
 // Reverses the latest step, and returns how many items that moved, or none if there's no step.
-pub fn GapBuffer.undo(edit self) -> ignorable Int? { @history.undo(edit @array) }
+pub fn GapBuffer.undo(edit self) -> ignorable Int? {
+  if edit @history is some(history) { history.undo(edit @array) } else { none }
+}
 
 // Makes the latest undone step again, and returns how many items that moved, or none if there's no
 // step.
-pub fn GapBuffer.redo(edit self) -> ignorable Int? { @history.redo(edit @array) }
+pub fn GapBuffer.redo(edit self) -> ignorable Int? {
+  if edit @history is some(history) { history.redo(edit @array) } else { none }
+}

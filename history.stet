@@ -1,30 +1,32 @@
 // The steps that can be undone and redone, and which of them are forgotten.
 
+import hint
+
 import ./edits { Edit }
 import ./gap_array { GapArray }
-import ./reversing { Step, replay }
+import ./reversing { Step, replay, take_reverse_of_one }
 import ./stack { Stack }
+
+pub type Limit = Int where it > 0
 
 // Each step is kept as what would take it, and the one that's nearest the present is last.
 pub type History<T: Owned> {
-  limit: Int = 0,
+  limit: Limit,
   undos: Stack<Step<T>> = Stack.new(),
   redos: Stack<Step<T>> = Stack.new(),
   open_groups: Int = 0,
   has_open_step: Bool = false,  // The open groups have made a change, which began the latest step.
 }
 
-pub fn History.new() -> History<T> { History {} }
-
-pub fn History.is_kept(self) -> Bool { @limit > 0 }
+pub fn History.new(limit: Limit) -> History<T> { History { limit } }
 
 pub fn History.undo_count(self) -> Size { @undos.size() }
 
 pub fn History.redo_count(self) -> Size { @redos.size() }
 
-pub fn History.set_limit(edit self, limit: Int) {
+pub fn History.set_limit(edit self, limit: Limit) {
   @close_all_groups()
-  @limit = max(limit, 0)
+  @limit = limit
   @forget_extra_steps()
 }
 
@@ -49,6 +51,20 @@ pub fn History.record(edit self, take reverse_batch: List<Edit<T>>) {
   @undos.push([reverse_batch])
   @has_open_step = @open_groups > 0
   @forget_extra_steps()
+}
+
+// Records a single edit that's about to put `added` items in place of a range.
+pub fn History.record_edit(
+  edit self,
+  edit array: GapArray<T>,
+  start: Size,
+  end: Size,
+  added: Size,
+) {
+  require start <= end <= array.size()
+
+  hint.no_inline()  // Its callers are inline, and have to stay small for buffers with no history.
+  @record(take_reverse_of_one(edit array, start, end, added))
 }
 
 fn History.forget_extra_steps(edit self) {
