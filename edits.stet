@@ -154,6 +154,13 @@ internal spec fn Edit.items(self) -> [T] {
 
 pub spec fn added_by<T: Owned>(edits: [Edit<T>]) -> Int { edits.sum(change => change.items().size) }
 
+internal spec fn Edit.is_change(self) -> Bool { @range().0 < @range().1 or @items().size > 0 }
+
+// Some edit adds or removes an item.
+pub spec fn has_change<T: Owned>(edits: [Edit<T>]) -> Bool {
+  any change in edits { change.is_change() }
+}
+
 spec fn Edit.is_within(self, size: Int) -> Bool { 0 <= @range().0 <= @range().1 <= size }
 
 // Every edit is in range, and no two overlap.

@@ -96,6 +96,9 @@ pub inline fn GapArray.remove(edit self, start: Size, end: Size, discard: fn(tak
 // moves, not even the gap.
 pub fn GapArray.take_out(edit self, start: Size, end: Size) -> List<T> {
   require start <= end <= @size()
+  claim identical(result, (old self).items()[start..end]) and @shape() == (old self).shape()
+  claim identical(@items()[..start], (old self).items()[..start])
+  claim identical(@items()[end..], (old self).items()[end..])
 
   var taken = List<T>()
   @blanks.extend(edit taken, end - start)

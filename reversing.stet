@@ -3,11 +3,13 @@
 // A batch's reverse is the batch that puts what each edit removed in place of what it added. It's
 // listed from left to right too, and holds the removed items themselves.
 
-import ./edits { Edit, is_in_order }
+part proofs/reversing
+
+import ./edits { Edit, added_by, has_change, is_in_order, last_to_first }
 import ./gap_array { GapArray }
 import ./planning { Plan, cheaper_plan, survey_of }
-import ./shapes { peak_growth_of }
-import ./sweeping { layout_of, most_added, most_moved, sweep }
+import ./shapes { growth_of, peak_growth_of }
+import ./sweeping { layout_of, most_added, most_moved, next_edit_forward, sweep }
 
 // The batches that take the list to the one before it in its history, or the one after. The last of
 // them is made first.
@@ -37,6 +39,11 @@ internal fn sweep_reversibly<T: Owned>(
   require array.moved <= most_moved, plan.peak_growth <= most_added
   proved require plan.peak_growth == peak_growth_of(plan.direction, batch)
   proved require is_in_order(batch, array.size())
+  claim identical(array.items(), last_to_first((old array).items(), old batch))
+  claim array.shape() == (old array).shape().after_sweep(plan.direction, old batch)
+  claim array.moved - old array.moved <= 3 * old array.size() + array.size()
+  claim takes_back(result, array.items(), (old array).items())
+  claim result.is_empty() != has_change(old batch)
 
   reverse_batch = take_reverse(edit array, batch)
   _ = sweep(edit array, plan, batch)
@@ -45,19 +52,46 @@ internal fn sweep_reversibly<T: Owned>(
 
 // Takes out the items that the batch is about to remove, so that its sweep only drops blanks.
 fn take_reverse<T: Owned>(edit array: GapArray<T>, batch: [Edit<T>]) -> List<Edit<T>> {
+  proved require is_in_order(batch, array.size())
+  spec original = (old array).items()
+  claim array.shape() == (old array).shape()
+  claim identical(last_to_first(array.items(), batch), last_to_first(original, batch))
+  claim takes_back(result, last_to_first(original, batch), original)
+  claim result.is_empty() != has_change(batch)
+
   var reverse_batch = List<Edit<T>>()
   reverse_batch.reserve_exact(batch.count(change => adds_or_removes(change.extent())))
   var shift = 0  // How far the edits so far will push the later positions.
-  for change in batch {
+  spec var reached = 0
+  for done, change in batch {
+    invariant reached == if done == 0 { 0 } else { batch[done - 1].range().1 }
+    invariant 0 <= reached <= original.size and array.shape() == (old array).shape()
+    invariant identical(array.items()[reached..], original[reached..])
+    invariant identical(last_to_first(array.items(), batch), last_to_first(original, batch))
+    invariant shift == growth_of(batch[..done]) and -reached <= shift <= added_by(batch[..done])
+    invariant is_in_order(reverse_batch, reached + shift) and added_by(reverse_batch) <= reached
+    invariant every undoing in reverse_batch { undoing.is_change() }
+    invariant reverse_batch.is_empty() != has_change(batch[..done])
+    invariant identical(
+      last_to_first(last_to_first(original, batch[..done]), reverse_batch),
+      original,
+    )
+
+    proof next_edit_reversed(original, batch, done)
     (start, end, added) = change.extent()
     if adds_or_removes((start, end, added)) {
+      spec untaken = array.items()
       removed = array.take_out(start, end)
+      proof ignores_removed(untaken, array.items(), batch, done)
+      prove identical(removed, original[start..end])
       reverse_batch.push(:replace(start + shift, start + shift + added, removed))
     }
 
     shift += added - (end - start)
+    spec reached = end
   }
 
+  proof size_after_batch(original, batch)
   reverse_batch
 }
 
@@ -77,4 +111,17 @@ pub fn take_reverse_of_one<T: Owned>(
 fn adds_or_removes(extent: (Int, Int, Size)) -> Bool {
   (start, end, added) = extent
   start < end or added > 0
+}
+
+// The claims are written in terms of these definitions, which are never compiled.
+
+// The batch can be swept over a list of `size` items, and each of its edits adds or removes one.
+pub spec fn batch_fits<T: Owned>(batch: [Edit<T>], size: Int) -> Bool {
+  is_in_order(batch, size)
+    and added_by(batch) <= most_added
+    and every change in batch { change.is_change() }
+}
+
+pub spec fn takes_back<T: Owned>(batch: [Edit<T>], after: [T], before: [T]) -> Bool {
+  batch_fits(batch, after.size) and identical(last_to_first(after, batch), before)
 }

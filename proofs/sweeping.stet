@@ -4,7 +4,7 @@
 part of sweeping
 
 // Making one more edit changes only what comes after the edits that are done.
-proof fn next_edit_forward<T: Owned>(items: [T], edits: [Edit<T>], done: Int) {
+pub proof fn next_edit_forward<T: Owned>(items: [T], edits: [Edit<T>], done: Int) {
   require 0 <= done < edits.size, is_in_order(edits, items.size)
 
   spec start = edits[done].range().0
