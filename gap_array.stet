@@ -96,9 +96,7 @@ pub inline fn GapArray.remove(edit self, start: Size, end: Size, discard: fn(tak
 // moves, not even the gap.
 pub fn GapArray.take_out(edit self, start: Size, end: Size) -> List<T> {
   require start <= end <= @size()
-  claim identical(result, (old self).items()[start..end]) and @shape() == (old self).shape()
-  claim identical(@items()[..start], (old self).items()[..start])
-  claim identical(@items()[end..], (old self).items()[end..])
+  claim identical(result, (old self).items()[start..end]) and @is_same_outside(old self, start, end)
 
   var taken = List<T>()
   @blanks.extend(edit taken, end - start)
@@ -107,6 +105,14 @@ pub fn GapArray.take_out(edit self, start: Size, end: Size) -> List<T> {
   swap_items(edit taken[..split - start], edit @slots[start..split])
   swap_items(edit taken[split - start..], edit @slots[split + gap_size..end + gap_size])
   taken
+}
+
+// Nothing has changed but the items in the range.
+pub spec fn GapArray.is_same_outside(self, before: GapArray<T>, start: Int, end: Int) -> Bool {
+  0 <= start <= end <= @size()
+    and @shape() == before.shape()
+    and identical(@items()[..start], before.items()[..start])
+    and identical(@items()[end..], before.items()[end..])
 }
 
 pub inline fn GapArray.put_one_before_gap(edit self, take item: T) {

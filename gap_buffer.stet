@@ -21,6 +21,7 @@ import ./sweeping { layout_of, sweep }
 pub type GapBuffer<T: Owned> { array: GapArray<T>, history: History<T>? = none }
   // The array stays in proportion to the items.
   claim @array.capacity() <= 3 * @array.size() + 32
+  claim if @history is some(history) { history.fits(@array.size()) }
 
 pub type Edit<T: Owned> = edits.Edit<T>
 pub type OutOfRange = edits.OutOfRange

@@ -4,8 +4,9 @@ import hint
 
 import ./edits { Edit }
 import ./gap_array { GapArray }
-import ./reversing { Step, replay, take_reverse_of_one }
-import ./stack { Stack }
+import ./reversing { Step, batch_fits, nearest_steps_fit, replay, steps_fit, take_reverse_of_one }
+import ./shapes { growth_of }
+import ./stack { Stack, newest_of }
 
 pub type Limit = Int where it > 0
 
@@ -17,6 +18,13 @@ pub type History<T: Owned> {
   open_groups: Int = 0,
   has_open_step: Bool = false,  // The open groups have made a change, which began the latest step.
 }
+  claim @undos.size() + @redos.size() <= @limit
+  claim if @has_open_step { @undos.size() > 0 and @redos.size() == 0 }
+
+// Every step can be taken in its turn, starting from a list of `size` items.
+pub spec fn History.fits(self, size: Int) -> Bool {
+  steps_fit(@undos.items(), size) and steps_fit(@redos.items(), size)
+}
 
 pub fn History.new(limit: Limit) -> History<T> { History { limit } }
 
@@ -25,9 +33,13 @@ pub fn History.undo_count(self) -> Size { @undos.size() }
 pub fn History.redo_count(self) -> Size { @redos.size() }
 
 pub fn History.set_limit(edit self, limit: Limit) {
+  claim every size: Int {
+    if (old self).fits(size) { @fits(size) }
+  }
+
   @close_all_groups()
+  forget_extra_steps(edit @undos, edit @redos, limit)
   @limit = limit
-  @forget_extra_steps()
 }
 
 pub fn History.open_group(edit self) { @open_groups += 1 }
@@ -40,6 +52,13 @@ fn History.close_all_groups(edit self) { (@open_groups, @has_open_step) = (0, fa
 
 // Records a change, given the batch that would take it back.
 pub fn History.record(edit self, take reverse_batch: List<Edit<T>>) {
+  claim every size: Int {
+    if batch_fits(old reverse_batch, size)
+        and (old self).fits(size + growth_of(old reverse_batch)) {
+      @fits(size)
+    }
+  }
+
   if reverse_batch.is_empty() { return }
   if @has_open_step {
     edit step = @undos.newest() else panic("an open step was forgotten")
@@ -50,7 +69,7 @@ pub fn History.record(edit self, take reverse_batch: List<Edit<T>>) {
   @redos = Stack.new()
   @undos.push([reverse_batch])
   @has_open_step = @open_groups > 0
-  @forget_extra_steps()
+  forget_extra_steps(edit @undos, edit @redos, @limit)
 }
 
 // Records a single edit that's about to put `added` items in place of a range.
@@ -62,24 +81,46 @@ pub fn History.record_edit(
   added: Size,
 ) {
   require start <= end <= array.size()
+  claim array.is_same_outside(old array, start, end)
+  claim if (old self).fits(array.size()) { @fits(array.size() + added - (end - start)) }
 
   hint.no_inline()  // Its callers are inline, and have to stay small for buffers with no history.
   @record(take_reverse_of_one(edit array, start, end, added))
 }
 
-fn History.forget_extra_steps(edit self) {
-  while @undos.size() + @redos.size() > @limit {
-    if @undos.size() > 0 { @undos.drop_oldest() } else { @redos.drop_oldest() }
+fn forget_extra_steps<T: Owned>(
+  edit undos: Stack<Step<T>>,
+  edit redos: Stack<Step<T>>,
+  limit: Limit,
+) {
+  claim identical(redos.items(), newest_of((old redos).items(), limit))
+  claim identical(undos.items(), newest_of((old undos).items(), limit - redos.size()))
+  claim every size: Int {
+    if steps_fit((old undos).items(), size) and steps_fit((old redos).items(), size) {
+      steps_fit(undos.items(), size) and steps_fit(redos.items(), size)
+    }
+  } by {
+    nearest_steps_fit((old redos).items(), limit, size)
+    nearest_steps_fit((old undos).items(), limit - redos.size(), size)
   }
+
+  redos.keep_newest(limit)
+  undos.keep_newest(limit - redos.size())
 }
 
 // These return how many items moved, or none if there's no step to take.
 internal fn History.undo(edit self, edit array: GapArray<T>) -> Int? {
+  proved require @fits(array.size()) and array.capacity() <= 3 * array.size() + 32
+  claim @fits(array.size()) and array.capacity() <= 3 * array.size() + 32
+
   @close_all_groups()
   take_step(edit @undos, edit @redos, edit array)
 }
 
 internal fn History.redo(edit self, edit array: GapArray<T>) -> Int? {
+  proved require @fits(array.size()) and array.capacity() <= 3 * array.size() + 32
+  claim @fits(array.size()) and array.capacity() <= 3 * array.size() + 32
+
   @close_all_groups()
   take_step(edit @redos, edit @undos, edit array)
 }
@@ -90,6 +131,12 @@ fn take_step<T: Owned>(
   edit to: Stack<Step<T>>,
   edit array: GapArray<T>,
 ) -> Int? {
+  proved require steps_fit(from.items(), array.size()) and steps_fit(to.items(), array.size())
+  claim steps_fit(from.items(), array.size()) and steps_fit(to.items(), array.size())
+  claim if old array.capacity() <= 3 * old array.size() + 32 {
+    array.capacity() <= 3 * array.size() + 32
+  }
+
   step = try from.pop()
   moved_before = array.moved
   to.push(replay(edit array, step))

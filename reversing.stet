@@ -7,8 +7,9 @@ part proofs/reversing
 
 import ./edits { Edit, added_by, has_change, is_in_order, last_to_first }
 import ./gap_array { GapArray }
-import ./planning { Plan, cheaper_plan, survey_of }
+import ./planning { Plan, cheaper_plan, plan_counts_every_move, survey_of }
 import ./shapes { growth_of, peak_growth_of }
+import ./stack { newest_of }
 import ./sweeping { layout_of, most_added, most_moved, next_edit_forward, sweep }
 
 // The batches that take the list to the one before it in its history, or the one after. The last of
@@ -17,14 +18,53 @@ pub type Step<T: Owned> = List<List<Edit<T>>>
 
 // Makes a step, and returns the step that would take it back.
 internal fn replay<T: Owned>(edit array: GapArray<T>, take step: Step<T>) -> Step<T> {
+  proved require step_fits(step, array.size())
+  claim identical(array.items(), items_after((old array).items(), old step))
+  claim array.shape() == (old array).shape().after_step(old step)
+  claim array.size() == size_after(old array.size(), old step)
+  claim if old array.capacity() <= 3 * old array.size() + 32 {
+    array.capacity() <= 3 * array.size() + 32
+  }
+
+  claim step_fits(result, array.size()) and size_after(array.size(), result) == old array.size()
+  claim identical(items_after(array.items(), result), (old array).items())
+
   var reverse_step = Step<T>()
   reverse_step.reserve_exact(step.size)
-  while step.pop() is some(batch) { reverse_step.push(replay_batch(edit array, batch)) }
+  while step.pop() is some(batch) {
+    invariant step_fits(step, array.size()) and step_fits(reverse_step, array.size())
+    invariant size_after(array.size(), step) == size_after(old array.size(), old step)
+    invariant size_after(array.size(), reverse_step) == old array.size()
+    invariant identical(
+      items_after(array.items(), step),
+      items_after((old array).items(), old step),
+    )
+    invariant identical(items_after(array.items(), reverse_step), (old array).items())
+    invariant array.shape().after_step(step) == (old array).shape().after_step(old step)
+    invariant if old array.capacity() <= 3 * old array.size() + 32 {
+      array.capacity() <= 3 * array.size() + 32
+    }
+
+    decreases step.size
+
+    reverse_step.push(replay_batch(edit array, batch))
+  }
+
   reverse_step
 }
 
 fn replay_batch<T: Owned>(edit array: GapArray<T>, take batch: List<Edit<T>>) -> List<Edit<T>> {
+  proved require not batch.is_empty() and batch_fits(batch, array.size())
+  claim identical(array.items(), last_to_first((old array).items(), old batch))
+  claim array.shape() == (old array).shape().after_batch(old batch)
+  claim array.size() == old array.size() + growth_of(old batch)
+  claim array.capacity() <= 3 * array.size() + 32
+  claim not result.is_empty() and takes_back(result, array.items(), (old array).items())
+
   survey = survey_of(batch, array.size()) else panic("a recorded batch doesn't fit the list")
+  proof plan_counts_every_move(:forward, layout_of(array), survey, array.shape(), batch)
+  proof plan_counts_every_move(:backward, layout_of(array), survey, array.shape(), batch)
+  prove batch[0].is_change()
   sweep_reversibly(edit array, cheaper_plan(layout_of(array), survey), batch)
 }
 
@@ -78,6 +118,7 @@ fn take_reverse<T: Owned>(edit array: GapArray<T>, batch: [Edit<T>]) -> List<Edi
     )
 
     proof next_edit_reversed(original, batch, done)
+    prove added_by(batch[..done]) <= added_by(batch)
     (start, end, added) = change.extent()
     if adds_or_removes((start, end, added)) {
       spec untaken = array.items()
@@ -92,6 +133,7 @@ fn take_reverse<T: Owned>(edit array: GapArray<T>, batch: [Edit<T>]) -> List<Edi
   }
 
   proof size_after_batch(original, batch)
+  proof size_after_batch(last_to_first(original, batch), reverse_batch)
   reverse_batch
 }
 
@@ -103,6 +145,10 @@ pub fn take_reverse_of_one<T: Owned>(
   added: Size,
 ) -> List<Edit<T>> {
   require start <= end <= array.size()
+  claim array.is_same_outside(old array, start, end)
+  claim result.is_empty() == (start == end and added == 0)
+  claim batch_fits(result, array.size() + added - (end - start))
+  claim growth_of(result) == end - start - added
 
   if not adds_or_removes((start, end, added)) { return [] }
   [:replace(start, start + added, array.take_out(start, end))]
@@ -123,5 +169,38 @@ pub spec fn batch_fits<T: Owned>(batch: [Edit<T>], size: Int) -> Bool {
 }
 
 pub spec fn takes_back<T: Owned>(batch: [Edit<T>], after: [T], before: [T]) -> Bool {
-  batch_fits(batch, after.size) and identical(last_to_first(after, batch), before)
+  batch_fits(batch, after.size)
+    and after.size + growth_of(batch) == before.size
+    and identical(last_to_first(after, batch), before)
+}
+
+pub spec fn step_fits<T: Owned>(step: [List<Edit<T>>], size: Int) -> Bool {
+  decreases step.size
+
+  batch = step.last() else return true
+  batch.size > 0
+    and batch_fits(batch, size)
+    and step_fits(step[..step.size - 1], size + growth_of(batch))
+}
+
+// The steps can be taken one after another, starting with the last.
+pub spec fn steps_fit<T: Owned>(steps: [Step<T>], size: Int) -> Bool {
+  decreases steps.size
+
+  step = steps.last() else return true
+  step_fits(step, size) and steps_fit(steps[..steps.size - 1], size_after(size, step))
+}
+
+pub spec fn size_after<T: Owned>(size: Int, step: [List<Edit<T>>]) -> Int {
+  decreases step.size
+
+  batch = step.last() else return size
+  size_after(size + growth_of(batch), step[..step.size - 1])
+}
+
+pub spec fn items_after<T: Owned>(items: [T], step: [List<Edit<T>>]) -> [T] {
+  decreases step.size
+
+  batch = step.last() else return items
+  items_after(last_to_first(items, batch), step[..step.size - 1])
 }

@@ -38,6 +38,20 @@ pub spec fn Shape.after_sweep<T: Owned>(self, direction: Direction, edits: [Edit
   }.shrunk()
 }
 
+// A batch is swept from whichever end moves fewer items, and forward on a tie.
+pub spec fn Shape.after_batch<T: Owned>(self, edits: [Edit<T>]) -> Shape {
+  (forward, backward) = (@after_sweep(:forward, edits), @after_sweep(:backward, edits))
+  if forward.moved <= backward.moved { forward } else { backward }
+}
+
+// An undo or a redo makes a step's batches one after another, starting with the last.
+pub spec fn Shape.after_step<T: Owned>(self, step: [List<Edit<T>>]) -> Shape {
+  decreases step.size
+
+  batch = step.last() else return self
+  @after_batch(batch).after_step(step[..step.size - 1])
+}
+
 // The array grows if `growth` more items would close the gap, and that moves every item.
 spec fn Shape.grown_for(self, growth: Int) -> Shape {
   if @size + growth < @capacity { return self }

@@ -51,3 +51,13 @@ proof fn next_edit_reversed<T: Owned>(items: [T], edits: [Edit<T>], done: Int) {
   next_edit_forward(items, edits, done)
   size_after_batch(items[..start], edits[..done])
 }
+
+// Forgetting the farthest steps doesn't affect the nearer ones.
+pub proof fn nearest_steps_fit<T: Owned>(steps: [Step<T>], count: Int, size: Int) {
+  decreases steps.size
+  claim if steps_fit(steps, size) { steps_fit(newest_of(steps, count), size) }
+
+  if count > 0 and steps.last() is some(step) {
+    nearest_steps_fit(steps[..steps.size - 1], count - 1, size_after(size, step))
+  }
+}
