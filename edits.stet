@@ -83,6 +83,7 @@ pub fn order_of<T: Owned>(edits: [Edit<T>], size: Size) -> List<Int> fails OutOf
     is_order_of(result, edits) and is_in_order(listed_by(result, edits), size)
   }
 
+  claim if succeeds { has_change(listed_by(result, edits)) == has_change(edits) }
   claim if succeeds and is_in_order(edits, size) { identical(listed_by(result, edits), edits) }
   claim if succeeds and is_backward(edits, size) {
     identical(listed_by(result, edits), edits.reversed())
@@ -111,6 +112,7 @@ pub fn order_of<T: Owned>(edits: [Edit<T>], size: Size) -> List<Int> fails OutOf
   }
 
   proof only_order(order, edits, size)
+  proof sorting_keeps_changes(order, edits)
   order
 }
 

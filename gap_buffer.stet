@@ -7,7 +7,10 @@
 pub module
 
 import ./blanks { Blanks }
-import ./edits { added_by, check_range, is_allowed, last_to_first, listed_by, order_of }
+import ./edits {
+  added_by, check_range, has_change, is_allowed, last_to_first, listed_by, no_change_keeps_items,
+  order_of,
+}
 import ./gap_array { GapArray }
 import ./history { History }
 import ./planning { cheaper_plan, plan_counts_every_move, sort_and_survey, survey_of }
@@ -15,6 +18,7 @@ import ./reversing { sweep_reversibly }
 import ./shapes { Shape, new_shape }
 import ./sizing
 import ./sweeping { layout_of, sweep }
+import ./timelines { Timeline, without_history }
 
 // There's no history while its limit is 0. Groups needn't be counted then, since setting a limit
 // would close them.
@@ -36,6 +40,12 @@ pub spec fn GapBuffer.items(self) -> [T] { @array.items() }
 
 // What `size`, `gap_position`, `capacity` and `moved` return, for use in claims.
 spec fn GapBuffer.shape(self) -> Shape { @array.shape() }
+
+// The items, and the lists that undo and redo would give, for use in claims.
+spec fn GapBuffer.timeline(self) -> Timeline<T> {
+  history = @history else return without_history(@items())
+  history.timeline(@items())
+}
 
 // Makes a buffer of the items, with the gap after them. The gap is filled with copies of `blank`,
 // which can't be read back, so choose a cheap value such as 0 or "".
@@ -73,7 +83,9 @@ inline fn with_blanks<T: Owned>(take items: List<T>, take blanks: Blanks<T>) -> 
 }
 
 spec fn GapBuffer.is_new(self, items: [T]) -> Bool {
-  identical(@items(), items) and @shape() == new_shape(items.size)
+  identical(@items(), items)
+    and @shape() == new_shape(items.size)
+    and identical(@timeline(), without_history(items))
 }
 
 pub fn GapBuffer.size(self) -> Size {
@@ -239,6 +251,10 @@ spec fn GapBuffer.is_edit_of(
     and @gap_position() == start + added.size
     and @shape() == before.shape().after_edit(start, end, added.size)
     and @moved() == before.moved() + moved
+    and identical(
+      @timeline(),
+      before.timeline().after_edit(@items(), start < end or added.size > 0),
+    )
     and if @capacity() == before.capacity() { moved == max(0, max(start - gap, gap - end)) }
 }
 
@@ -255,6 +271,10 @@ pub fn GapBuffer.apply(edit self, take batch: List<Edit<T>>) -> ignorable Sweep
   claim if (old self).check(old batch) fails refusal { fails refusal }
   claim if order_of(old batch, old @size()) returns order {
     identical(@items(), last_to_first((old self).items(), listed_by(order, old batch)))
+  }
+
+  claim if succeeds {
+    identical(@timeline(), (old self).timeline().after_edit(@items(), has_change(old batch)))
   }
 
   claim if succeeds { @moved() == old @moved() + result.moved }
@@ -278,6 +298,7 @@ pub fn GapBuffer.apply(edit self, take batch: List<Edit<T>>) -> ignorable Sweep
   survey = sort_and_survey(edit batch, @size())
   proof plan_counts_every_move(:forward, layout_of(@array), survey, @shape(), batch)
   proof plan_counts_every_move(:backward, layout_of(@array), survey, @shape(), batch)
+  proof no_change_keeps_items(@items(), batch)
   plan = cheaper_plan(layout_of(@array), survey)
   moved_before = @moved()
   if edit @history is some(history) {
@@ -306,6 +327,9 @@ pub fn GapBuffer.check(self, batch: [Edit<T>]) fails OutOfRange | Overlap {
 // Whenever there are too many, the oldest undo steps are forgotten, and then the redo steps that
 // are farthest from the present.
 pub fn GapBuffer.set_history_limit(edit self, limit: Int) {
+  claim identical(@timeline(), (old self).timeline().with_limit(limit))
+  claim @shape() == (old self).shape()
+
   if limit <= 0 {
     @history = none
   } else if edit @history is some(history) {
@@ -318,27 +342,65 @@ pub fn GapBuffer.set_history_limit(edit self, limit: Int) {
 // Makes one step of all the edits and batches until the group is closed. Groups nest, and only the
 // outermost matters. `undo`, `redo` and `set_history_limit` first close all that are open.
 pub fn GapBuffer.open_group(edit self) {
+  claim identical(@timeline(), (old self).timeline().after_open_group())
+  claim @shape() == (old self).shape()
+
   if edit @history is some(history) { history.open_group() }
 }
 
 // Closes the innermost open group, if there is one.
 pub fn GapBuffer.close_group(edit self) {
+  claim identical(@timeline(), (old self).timeline().after_close_group())
+  claim @shape() == (old self).shape()
+
   if edit @history is some(history) { history.close_group() }
 }
 
 // How many steps can be undone.
-pub fn GapBuffer.undo_count(self) -> Size { @history?.undo_count() else 0 }
+pub fn GapBuffer.undo_count(self) -> Size {
+  claim result == @timeline().past.size
+
+  @history?.undo_count() else 0
+}
 
 // How many steps can be redone. A new step forgets them all.
-pub fn GapBuffer.redo_count(self) -> Size { @history?.redo_count() else 0 }
+pub fn GapBuffer.redo_count(self) -> Size {
+  claim result == @timeline().future.size
+
+  @history?.redo_count() else 0
+}
 
 // Reverses the latest step, and returns how many items that moved, or none if there's no step.
 pub fn GapBuffer.undo(edit self) -> ignorable Int? {
+  claim identical(@timeline(), (old self).timeline().after_undo())
+  claim (result is none) == (old @undo_count() == 0)
+  claim if result is some(moved) {
+    @moved() == old @moved() + moved
+  } else {
+    @shape() == (old self).shape()
+  }
+
+  claim if (old self).history is some(history) {
+    @shape() == (old self).shape().after_step(history.next_undo())
+  }
+
   if edit @history is some(history) { history.undo(edit @array) } else { none }
 }
 
 // Makes the latest undone step again, and returns how many items that moved, or none if there's no
 // step.
 pub fn GapBuffer.redo(edit self) -> ignorable Int? {
+  claim identical(@timeline(), (old self).timeline().after_redo())
+  claim (result is none) == (old @redo_count() == 0)
+  claim if result is some(moved) {
+    @moved() == old @moved() + moved
+  } else {
+    @shape() == (old self).shape()
+  }
+
+  claim if (old self).history is some(history) {
+    @shape() == (old self).shape().after_step(history.next_redo())
+  }
+
   if edit @history is some(history) { history.redo(edit @array) } else { none }
 }

@@ -2,11 +2,15 @@
 
 import hint
 
-import ./edits { Edit }
+import ./edits { Edit, last_to_first }
 import ./gap_array { GapArray }
-import ./reversing { Step, batch_fits, nearest_steps_fit, replay, steps_fit, take_reverse_of_one }
+import ./reversing {
+  Step, batch_fits, is_replacement, lists_along, nearest_lists_stay, nearest_steps_fit, replay,
+  steps_fit, take_reverse_of_one,
+}
 import ./shapes { growth_of }
 import ./stack { Stack, newest_of }
+import ./timelines { Timeline, nearest }
 
 pub type Limit = Int where it > 0
 
@@ -19,12 +23,30 @@ pub type History<T: Owned> {
   has_open_step: Bool = false,  // The open groups have made a change, which began the latest step.
 }
   claim @undos.size() + @redos.size() <= @limit
-  claim if @has_open_step { @undos.size() > 0 and @redos.size() == 0 }
+  claim if @has_open_step {
+    @open_groups > 0 and @undos.size() > 0 and @redos.size() == 0
+  }
 
 // Every step can be taken in its turn, starting from a list of `size` items.
 pub spec fn History.fits(self, size: Int) -> Bool {
   steps_fit(@undos.items(), size) and steps_fit(@redos.items(), size)
 }
+
+// The lists that undo and redo would lead to from this one.
+pub spec fn History.timeline(self, present: [T]) -> Timeline<T> {
+  Timeline {
+    past: lists_along(present, @undos.items()),
+    present,
+    future: lists_along(present, @redos.items()),
+    limit: @limit,
+    open_groups: @open_groups,
+    has_open_step: @has_open_step,
+  }
+}
+
+pub spec fn History.next_undo(self) -> [List<Edit<T>>] { @undos.items().last() else [] }
+
+pub spec fn History.next_redo(self) -> [List<Edit<T>>] { @redos.items().last() else [] }
 
 pub fn History.new(limit: Limit) -> History<T> { History { limit } }
 
@@ -35,6 +57,10 @@ pub fn History.redo_count(self) -> Size { @redos.size() }
 pub fn History.set_limit(edit self, limit: Limit) {
   claim every size: Int {
     if (old self).fits(size) { @fits(size) }
+  }
+
+  claim every items: [T] {
+    identical(@timeline(items), (old self).timeline(items).with_limit(limit))
   }
 
   @close_all_groups()
@@ -56,6 +82,17 @@ pub fn History.record(edit self, take reverse_batch: List<Edit<T>>) {
     if batch_fits(old reverse_batch, size)
         and (old self).fits(size + growth_of(old reverse_batch)) {
       @fits(size)
+    }
+  }
+
+  claim every before: [T] {
+    every after: [T] {
+      if identical(last_to_first(after, old reverse_batch), before) {
+        identical(
+          @timeline(after),
+          (old self).timeline(before).after_edit(after, old reverse_batch.size > 0),
+        )
+      }
     }
   }
 
@@ -83,6 +120,15 @@ pub fn History.record_edit(
   require start <= end <= array.size()
   claim array.is_same_outside(old array, start, end)
   claim if (old self).fits(array.size()) { @fits(array.size() + added - (end - start)) }
+  claim every after: [T] {
+    before = (old array).items()
+    if is_replacement(before, after, start, end, added) {
+      identical(
+        @timeline(after),
+        (old self).timeline(before).after_edit(after, start < end or added > 0),
+      )
+    }
+  }
 
   hint.no_inline()  // Its callers are inline, and have to stay small for buffers with no history.
   @record(take_reverse_of_one(edit array, start, end, added))
@@ -104,6 +150,20 @@ fn forget_extra_steps<T: Owned>(
     nearest_steps_fit((old undos).items(), limit - redos.size(), size)
   }
 
+  claim every items: [T] {
+    identical(
+      lists_along(items, redos.items()),
+      nearest(lists_along(items, (old redos).items()), limit),
+    )
+      and identical(
+        lists_along(items, undos.items()),
+        nearest(lists_along(items, (old undos).items()), limit - redos.size()),
+      )
+  } by {
+    nearest_lists_stay((old redos).items(), limit, items)
+    nearest_lists_stay((old undos).items(), limit - redos.size(), items)
+  }
+
   redos.keep_newest(limit)
   undos.keep_newest(limit - redos.size())
 }
@@ -112,6 +172,7 @@ fn forget_extra_steps<T: Owned>(
 internal fn History.undo(edit self, edit array: GapArray<T>) -> Int? {
   proved require @fits(array.size()) and array.capacity() <= 3 * array.size() + 32
   claim @fits(array.size()) and array.capacity() <= 3 * array.size() + 32
+  claim identical(@timeline(array.items()), (old self).timeline((old array).items()).after_undo())
 
   @close_all_groups()
   take_step(edit @undos, edit @redos, edit array)
@@ -120,6 +181,7 @@ internal fn History.undo(edit self, edit array: GapArray<T>) -> Int? {
 internal fn History.redo(edit self, edit array: GapArray<T>) -> Int? {
   proved require @fits(array.size()) and array.capacity() <= 3 * array.size() + 32
   claim @fits(array.size()) and array.capacity() <= 3 * array.size() + 32
+  claim identical(@timeline(array.items()), (old self).timeline((old array).items()).after_redo())
 
   @close_all_groups()
   take_step(edit @redos, edit @undos, edit array)

@@ -11,6 +11,7 @@ import ./planning { Plan, cheaper_plan, plan_counts_every_move, survey_of }
 import ./shapes { growth_of, peak_growth_of }
 import ./stack { newest_of }
 import ./sweeping { layout_of, most_added, most_moved, next_edit_forward, sweep }
+import ./timelines { nearest }
 
 // The batches that take the list to the one before it in its history, or the one after. The last of
 // them is made first.
@@ -149,6 +150,11 @@ pub fn take_reverse_of_one<T: Owned>(
   claim result.is_empty() == (start == end and added == 0)
   claim batch_fits(result, array.size() + added - (end - start))
   claim growth_of(result) == end - start - added
+  claim every after: [T] {
+    if is_replacement((old array).items(), after, start, end, added) {
+      identical(last_to_first(after, result), (old array).items())
+    }
+  }
 
   if not adds_or_removes((start, end, added)) { return [] }
   [:replace(start, start + added, array.take_out(start, end))]
@@ -160,6 +166,20 @@ fn adds_or_removes(extent: (Int, Int, Size)) -> Bool {
 }
 
 // The claims are written in terms of these definitions, which are never compiled.
+
+// The lists only differ in that `after` has `added` items in place of the range.
+pub spec fn is_replacement<T: Owned>(
+  before: [T],
+  after: [T],
+  start: Int,
+  end: Int,
+  added: Int,
+) -> Bool {
+  0 <= start <= end <= before.size
+    and start <= start + added <= after.size
+    and identical(after[..start], before[..start])
+    and identical(after[start + added..], before[end..])
+}
 
 // The batch can be swept over a list of `size` items, and each of its edits adds or removes one.
 pub spec fn batch_fits<T: Owned>(batch: [Edit<T>], size: Int) -> Bool {
@@ -203,4 +223,14 @@ pub spec fn items_after<T: Owned>(items: [T], step: [List<Edit<T>>]) -> [T] {
 
   batch = step.last() else return items
   items_after(last_to_first(items, batch), step[..step.size - 1])
+}
+
+// The lists that the steps lead to. Like the steps, they're listed from the farthest to the
+// nearest.
+pub spec fn lists_along<T: Owned>(items: [T], steps: [Step<T>]) -> List<List<T>> {
+  decreases steps.size
+  claim result.size == steps.size
+
+  step = steps.last() else return []
+  lists_along(items_after(items, step), steps[..steps.size - 1]) + [items_after(items, step)]
 }

@@ -46,6 +46,7 @@ pub fn Stack.keep_newest(edit self, count: Int) {
   @release_room()
 }
 
+// The last `count` entries, or all of them if there are fewer.
 pub spec fn newest_of<T: Exact>(entries: [T], count: Int) -> [T] {
   entries[entries.size - max(0, min(count, entries.size))..]
 }

@@ -17,6 +17,21 @@ proof fn only_order<T: Owned>(order: [Int], edits: [Edit<T>], size: Int) {
   }
 }
 
+proof fn sorting_keeps_changes<T: Owned>(order: [Int], edits: [Edit<T>]) {
+  require is_order_of(order, edits)
+  claim has_change(listed_by(order, edits)) == has_change(edits)
+
+  pigeonhole_in_range(order, index => index, 0, edits.size)
+  prove every i in 0..order.size { identical(listed_by(order, edits)[i], edits[order[i]]) }
+}
+
+pub proof fn no_change_keeps_items<T: Owned>(items: [T], edits: [Edit<T>]) {
+  decreases edits.size
+  claim has_change(edits) or identical(last_to_first(items, edits), items)
+
+  if not edits.is_empty() { no_change_keeps_items(items, edits[..edits.size - 1]) }
+}
+
 proof fn rises(numbers: [Int], from: Int, to: Int) {
   require 0 <= from <= to < numbers.size, every i in 1..numbers.size { numbers[i - 1] < numbers[i] }
   decreases to - from

@@ -61,3 +61,15 @@ pub proof fn nearest_steps_fit<T: Owned>(steps: [Step<T>], count: Int, size: Int
     nearest_steps_fit(steps[..steps.size - 1], count - 1, size_after(size, step))
   }
 }
+
+pub proof fn nearest_lists_stay<T: Owned>(steps: [Step<T>], count: Int, items: [T]) {
+  decreases steps.size
+  claim identical(
+    lists_along(items, newest_of(steps, count)),
+    nearest(lists_along(items, steps), count),
+  )
+
+  if count > 0 and steps.last() is some(step) {
+    nearest_lists_stay(steps[..steps.size - 1], count - 1, items_after(items, step))
+  }
+}

@@ -1,0 +1,69 @@
+// Says what each call should do to the lists that undo and redo would give.
+//
+// These definitions are only for the claims, and are never compiled. They hold whole lists, and
+// mustn't call the code that they judge.
+
+// In `past` and in `future`, the list that's nearest the present is last.
+pub spec data Timeline<T: Owned> {
+  past: List<List<T>>,
+  present: List<T>,
+  future: List<List<T>>,
+  limit: Int,
+  open_groups: Int,
+  has_open_step: Bool,  // The open groups have made a change.
+}
+
+// With a limit of 0, there's only the present.
+pub spec fn without_history<T: Owned>(present: [T]) -> Timeline<T> {
+  Timeline { past: [], present, future: [], limit: 0, open_groups: 0, has_open_step: false }
+}
+
+// An edit or a batch has left this list. It's only a step if it added or removed an item.
+pub spec fn Timeline.after_edit(self, present: [T], is_change: Bool) -> Timeline<T> {
+  if not is_change { return self }
+  Timeline {
+    ..self,
+    past: if @has_open_step { @past } else { nearest(@past + [@present], @limit) },
+    present,
+    future: [],
+    has_open_step: @open_groups > 0,
+  }
+}
+
+pub spec fn Timeline.after_undo(self) -> Timeline<T> {
+  closed = @with_groups_closed()
+  present = @past.last() else return closed
+  Timeline { ..closed, past: @past[..@past.size - 1], present, future: @future + [@present] }
+}
+
+pub spec fn Timeline.after_redo(self) -> Timeline<T> {
+  closed = @with_groups_closed()
+  present = @future.last() else return closed
+  Timeline { ..closed, past: @past + [@present], present, future: @future[..@future.size - 1] }
+}
+
+// The past only gets the room that the future leaves.
+pub spec fn Timeline.with_limit(self, limit: Int) -> Timeline<T> {
+  if limit <= 0 { return without_history(@present) }
+  future = nearest(@future, limit)
+  Timeline { ..@with_groups_closed(), past: nearest(@past, limit - future.size), future, limit }
+}
+
+// With a limit of 0, a group would be closed before it could matter.
+pub spec fn Timeline.after_open_group(self) -> Timeline<T> {
+  if @limit == 0 { self } else { Timeline { ..self, open_groups: @open_groups + 1 } }
+}
+
+pub spec fn Timeline.after_close_group(self) -> Timeline<T> {
+  if @open_groups <= 1 { return @with_groups_closed() }
+  Timeline { ..self, open_groups: @open_groups - 1 }
+}
+
+spec fn Timeline.with_groups_closed(self) -> Timeline<T> {
+  Timeline { ..self, open_groups: 0, has_open_step: false }
+}
+
+// The `count` lists that are nearest the present, or all of them if there are fewer.
+pub spec fn nearest<T: Owned>(lists: [List<T>], count: Int) -> [List<T>] {
+  lists[lists.size - max(0, min(count, lists.size))..]
+}
