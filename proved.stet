@@ -3,7 +3,7 @@
 // That depends on a caller's `make_blank` and on its items' cleanups, so it isn't claimed of the
 // generic functions. It's claimed here of buffers of Ints, which all three constructors can make.
 
-import ./edits { Edit, added_by }
+import ./edits { Edit, added_by, has_change }
 import ./gap_buffer { GapBuffer }
 
 // Beyond these limits, a count could overflow. They aren't taken from sweeping.stet, so that
@@ -31,6 +31,7 @@ pub fn read_every_way(take buffer: GapBuffer<Int>, start: Int, end: Int) {
   claim terminates
 
   _ = (buffer.size(), buffer.capacity(), buffer.gap_position(), buffer.moved())
+  _ = (buffer.undo_count(), buffer.redo_count())
   _ = buffer.get(start)
   _ = buffer.slices(start, end) catch _ {}
   _ = buffer.list()
@@ -73,12 +74,51 @@ pub fn apply_batch(edit buffer: GapBuffer<Int>, take batch: List<Edit<Int>>) {
   buffer.apply(batch)
 }
 
+pub fn close_and_limit(edit buffer: GapBuffer<Int>, limit: Int) {
+  claim never panics
+  claim terminates
+
+  buffer.close_group()
+  buffer.set_history_limit(limit)
+}
+
+// These could overflow a count, after 2^63 groups were opened or 9 × 10^18 items had moved.
+pub fn open_undo_and_redo(edit buffer: GapBuffer<Int>) {
+  claim terminates
+
+  buffer.open_group()
+  buffer.undo()
+  buffer.redo()
+}
+
+// Whatever the history held, a batch can be undone and redone. This says so without timelines.stet,
+// so a slip there can't change what it means.
+pub fn undo_and_redo(
+  edit buffer: GapBuffer<Int>,
+  limit: Int,
+  take batch: List<Edit<Int>>,
+) -> ProofOnly<Bool> {
+  require limit > 0
+  claim if succeeds and has_change(old batch) { result }
+
+  spec before = buffer.items()
+  buffer.set_history_limit(limit)
+  buffer.apply(batch)
+  spec after = buffer.items()
+  buffer.undo()
+  spec undone = buffer.items()
+  buffer.redo()
+  proof_only(undone == before and buffer.items() == after)
+}
+
 // `get` lends out the item itself, so it can't have this claim of its own.
 pub fn change_in_place(edit buffer: GapBuffer<Int>, at: Int, new_item: Int) {
   spec before = (old buffer).items()
   claim buffer.items()
     == if 0 <= at < before.size { before.with_item_at(at, new_item) } else { before }
   claim buffer.gap_position() == old buffer.gap_position() and buffer.moved() == old buffer.moved()
+  claim buffer.undo_count() == old buffer.undo_count()
+  claim buffer.redo_count() == old buffer.redo_count()
 
   if edit buffer.get(at) is some(item) { item = new_item }
 }
