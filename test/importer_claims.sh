@@ -1,7 +1,7 @@
 #!/bin/sh
 # An importer proves the package's claims again, for its own item types and with just the
 # constructors that it uses. So this program has a type for each kind of item, uses only one
-# constructor for each type, and has claims that rely on what a single edit and a batch do.
+# constructor for each type, and has claims that rely on what edits, undo and redo do.
 set -eu
 package=$(pwd)
 work=$(mktemp -d)
@@ -29,15 +29,29 @@ fn replace_first<T: Owned>(edit buffer: GapBuffer<T>, take item: T) {
   buffer.apply([:delete(0, 1)])
 }
 
+fn undo_and_redo<T: Owned>(edit buffer: GapBuffer<T>) {
+  require buffer.undo_count() > 0
+  claim identical(buffer.items(), (old buffer).items())
+
+  buffer.undo()
+  buffer.redo()
+}
+
+fn edit_with_history<T: Owned>(edit buffer: GapBuffer<T>, take item: T) {
+  buffer.set_history_limit(10)
+  replace_first(edit buffer, item)
+  undo_and_redo(edit buffer)
+}
+
 fn main() {
   var lines = GapBuffer<Text>.new(["a"], "")
-  replace_first(edit lines, "b")
+  edit_with_history(edit lines, "b")
   var levels = GapBuffer<F32>.new_plain([0.5], 0.0)
-  replace_first(edit levels, 1.0)
+  edit_with_history(edit levels, 1.0)
   var tickets = GapBuffer.new_by([Ticket { number: 1 }], no_ticket)
-  replace_first(edit tickets, Ticket { number: 2 })
+  edit_with_history(edit tickets, Ticket { number: 2 })
   var voices = GapBuffer<Voice?>.new_by([Voice { note: 60 }], silence)
-  replace_first(edit voices, Voice { note: 62 })
+  edit_with_history(edit voices, Voice { note: 62 })
 }
 PROGRAM
 
