@@ -1,5 +1,5 @@
 # gap_buffer
-A list of any element type that's quick to edit near its latest edit, for line editors and step sequencers. Its items are in one array with a stretch of empty slots, the gap, parked at that edit. It makes a batch of scattered edits in one sweep, from whichever end costs less, and counts what it moves.
+A list of any element type that's quick to edit near its latest edit, for line editors and step sequencers. Its items are in one array with a stretch of empty slots, the gap, parked at that edit. It makes a batch of scattered edits in one sweep, from whichever end costs less, and counts what it moves. It can also keep a history, to undo and redo them.
 
 Add it to your project with `stet add PATH/TO/THIS/FOLDER local/gap_buffer`.
 
@@ -21,6 +21,24 @@ fn main() {
 ```
 demo/main.stet is a longer program, which edits a line and a drum pattern.
 
+## Undo and redo
+```stet
+var line = GapBuffer<u8>.new_plain("hello", blank: 0)
+line.set_history_limit(100)  // It starts at 0, which keeps no steps.
+
+// The group makes one step of the typed word.
+line.open_group()
+for letter in " world".bytes { line.insert(line.size(), letter) }
+line.close_group()
+line.replace(0, 1, "J")  // Jello world
+
+line.undo()  // hello world
+line.undo()  // hello
+if line.undo() is none { Console.print("nothing to undo") }
+line.redo()  // hello world
+Console.print("{line.undo_count()} to undo, {line.redo_count()} to redo")  // 1 to undo, 1 to redo
+```
+
 ## Calls
 A range runs from `start` up to but not including `end`.
 
@@ -36,12 +54,20 @@ A range runs from `start` up to but not including `end`.
 | `get(at)` | Returns the item, which you can change in place, or none. |
 | `list()`, `into_list()` | Return all of the items, by copying them or by giving up the buffer. |
 | `size()`, `capacity()`, `gap_position()`, `moved()` | The number of items, of slots, of items before the gap, and of moves so far. |
+| `set_history_limit(limit)` | Sets how many steps are kept, to undo and to redo together. It starts at 0, and a negative one means 0. |
+| `undo()`, `redo()` | Take one step back or forward, and return how many items moved, or none if there's no step to take. |
+| `undo_count()`, `redo_count()` | The number of steps that can be undone, and redone. |
+| `open_group()`, `close_group()` | Make one step of all the edits and batches in between. |
 
 A bad range fails with `OutOfRange`. A refused edit or batch drops the new items that it was given, so if they can't be copied, check first. Items have to own their data, so use `Text` and not `Str`.
 
 **Batches.** The edits may be listed in any order, and give the same list as making them from the last position to the first. They may touch. Inserts at one position keep their order, and go before a replacement that starts there. If two edits remove the same item, or one inserts strictly inside what another removes, the batch fails with `Overlap`, which has their indexes.
 
 **Moves.** An item counts as moved each time that the gap passes it, and each time that the array is resized. Putting an item in or removing it isn't a move. The array is resized to 1.5 × size + 16 slots, when the gap would close or when that would more than halve it.
+
+**History.** Each edit or batch that adds or removes an item is a step, and forgets all redo steps. When there are too many, the oldest undo steps are forgotten first, and then the farthest redo steps. Groups nest, and only the outermost matters. `undo`, `redo` and `set_history_limit` first close all that are open. Each batch is undone and redone as a batch, from wherever the gap is, and a single edit is a batch of one.
+
+The history holds the removed items themselves, so it works for those that can't be copied. They're dropped when their step is forgotten, or with the buffer. A change in place isn't a step, and stays with its item. The limit counts steps and not bytes, so a group keeps growing for as long as it's left open.
 
 **Cores.** A buffer from `new` or `new_plain` shares a move of 131,072 items or more among the cores, if its gap is at least that large. So a program that uses one links Stet's runtime for threads, which is about 1 MB. A buffer from `new_by` only uses the caller's thread.
 
@@ -55,7 +81,10 @@ A bad range fails with `OutOfRange`. A refused edit or batch drops the new items
 - A batch is swept in the direction that moves fewer items, counting resizes, and forward on a tie. The array only grows if that sweep would close the gap.
 - However many edits a batch has, it moves at most 3 × its old size + its new size.
 - The array never has more than 3 × size + 32 slots.
-- On a buffer of Ints, every call ends and none panics, whatever positions it's given (proved.stet). That's while `moved()` is at most 9 × 10^18, for batches that add at most 2^48 items, and with a `make_blank` that just returns a constant. It doesn't cover running out of memory.
+- Undo gives back exactly the list from before the latest step, and redo the one from after it, if no item has been changed in place since. They return none exactly when there's no step to take, and then leave the items and the gap alone.
+- Edits, batches, groups, undo, redo and the limit keep and forget exactly the steps that timelines.stet defines. That file states the rules for steps under History, in terms of whole lists, and calls none of the code.
+- Undo and redo sweep each batch that the history holds in the direction that moves fewer items, and leave the gap position, capacity and count that shapes.stet defines for those batches.
+- On a buffer of Ints, every call ends, and apart from `undo`, `redo` and `open_group`, none panics, whatever positions it's given (proved.stet). That's while `moved()` is at most 9 × 10^18, for batches that add at most 2^48 items, and with a `make_blank` that just returns a constant. It doesn't cover running out of memory.
 
 **Where the proofs stop.** They cover buffers from all three constructors, and apart from the last, they're about calls that return. They're checked for sample item types: at least Int, and for `apply` also u8, Char, Text and a record. They treat a move that's shared among cores as if its parts ran in order, and assume the claims of Stet's own libraries, such as its sort. Reads can't move the gap, since the compiler gives them no way to change the buffer.
 
@@ -64,17 +93,21 @@ A claim of your own can rely on these, with any constructor. In a program, somet
 **Checked at run time:** that indexes and counts are in range, wherever the compiler keeps a guard. A batch checks that its counts will fit before it changes anything.
 
 **Only tested:**
-- That no call panics with other item types.
+- That no call panics with other item types, and that `undo`, `redo` and `open_group` don't with any.
+- That the batches in the history are the very ones that were made, and their reverses, and not just others that give the same lists. That decides what an undo or a redo moves.
+- That a change in place stays with its item through undo and redo.
+- That an item in the history is dropped once, by the call that forgets its step.
+- That a history's time and memory don't depend on the list's length or on the limit. test/long_history.stet takes a million steps on ten million items.
 - That a single edit's count matches the items whose slots changed, and that resizes are rare.
 - Which pair an `Overlap` names, if there are several.
-- That a removed item has been dropped when its edit or batch returns.
+- That a removed item has been dropped when its edit or batch returns, if the limit is 0.
 - That the array takes the memory of just its slots, even if it was made from a list with room to spare.
 - That moves on real threads give the same answers. test/sessions.sh plays long sessions, and test/shared_moves.stet puts moves, gaps and resizes on each side of 131,072.
 
-tests/plain_buffer.tests is a plain version of the whole package, and generated sessions compare every answer with it.
+tests/plain_buffer.tests and tests/plain_history.tests are a plain version of the whole package, and generated sessions compare every answer with it.
 
 ## Speed
-These were timed on a shared machine with four cores, whose speed drifts by a third or more.
+These were timed on a shared machine with four cores, whose speed drifts by a third or more. The history limit was 0.
 
 bench/sessions.stet plays a long session: 20 million edits in bursts, 1,000 jumps, 500,000 batches with many cursors, 50 replace-alls, and 10 large pastes and cuts. The figures include the caller's own work of choosing the edits and making their items.
 

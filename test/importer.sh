@@ -22,6 +22,22 @@ fn add_title(edit lines: GapBuffer<Text>) {
   lines.insert(0, "title")
 }
 
+// The example in README.md.
+fn undo_a_word() {
+  var line = GapBuffer<u8>.new_plain("hello", blank: 0)
+  line.set_history_limit(100)
+  line.open_group()
+  for letter in " world".bytes { line.insert(line.size(), letter) }
+  line.close_group()
+  line.replace(0, 1, "J")
+  line.undo()
+  line.undo()
+  if line.undo() is none { Console.print("nothing to undo") }
+  line.redo()
+  Console.print("{line.undo_count()} to undo, {line.redo_count()} to redo")
+  Console.print(line.list().utf8_lossy())
+}
+
 fn main() {
   var line = GapBuffer<u8>.new_plain("hello world", blank: 0)
   line.insert(5, ',')
@@ -31,6 +47,7 @@ fn main() {
   lines.apply([:delete(0, 1)])
   add_title(edit lines)
   Console.print("{lines.size()}")
+  undo_a_word()
 }
 PROGRAM
 
@@ -39,4 +56,7 @@ stet run src/main.stet > answers
 diff - answers <<ANSWERS
 backward, 13
 1
+nothing to undo
+1 to undo, 1 to redo
+hello world
 ANSWERS
