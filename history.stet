@@ -1,7 +1,5 @@
 // The steps that can be undone and redone, and which of them are forgotten.
 
-import hint
-
 import ./edits { Edit, last_to_first }
 import ./gap_array { GapArray }
 import ./reversing {
@@ -130,7 +128,6 @@ pub fn History.record_edit(
     }
   }
 
-  hint.no_inline()  // Its callers are inline, and have to stay small for buffers with no history.
   @record(take_reverse_of_one(edit array, start, end, added))
 }
 
