@@ -93,9 +93,10 @@ pub inline fn Blanks.shift(self, edit slots: [T], gap: Size, from: Size, to: Siz
     :copied(copier) => {
       copier.shift(edit slots, gap, from, to)
 
+      prove shifted(copier.shift, copier.duplicate, old slots, gap, from, to) returns _
+
       // A stored function does the same to the slots as to a copy, which is what Copier's claim
       // covers.
-      prove shifted(copier.shift, copier.duplicate, old slots, gap, from, to) returns _
       prove identical(shifted(copier.shift, copier.duplicate, old slots, gap, from, to), slots)
     }
     :made_by(_) => swap_across(edit slots, gap, from, to)

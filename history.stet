@@ -158,6 +158,8 @@ fn forget_extra_steps<T: Owned>(
       )
   } by {
     nearest_lists_stay((old redos).items(), limit, items)
+
+    // The same goes for the undo steps, in the room that's left.
     nearest_lists_stay((old undos).items(), limit - redos.size(), items)
   }
 

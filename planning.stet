@@ -60,9 +60,11 @@ pub fn survey_of<T: Owned>(edits: [Edit<T>], size: Size) -> Survey? {
   if first_start < 0 { return none }
   var last = (first_start, first_start), kept_between = 0, growth = 0, highest = 0, lowest = 0
   for done, change in edits {
+    // The loop returns at the first edit that's out of order.
     invariant is_in_order(edits[..done], size) and last.1 >= 0
-    invariant every i in 0..done { edits[i].range().1 <= last.1 }
     invariant last == if done == 0 { (first_start, first_start) } else { edits[done - 1].range() }
+
+    // Each item that the edits so far span is either kept or removed.
     invariant kept_between == last.1 - first_start - removed_by(edits[..done])
     invariant growth == growth_of(edits[..done])
     invariant 0 <= kept_between <= last.1
@@ -71,6 +73,7 @@ pub fn survey_of<T: Owned>(edits: [Edit<T>], size: Size) -> Survey? {
     invariant highest == peak_growth_of(:forward, edits[..done])
     invariant growth - lowest == peak_growth_of(:backward, edits[..done])
 
+    // So a limit on the whole batch keeps `growth` from overflowing.
     prove added_by(edits[..done]) <= added_by(edits)
     proof backward_peak_by_last(edits[..done + 1])
     (start, end, added) = change.extent()

@@ -36,7 +36,7 @@ pub fn Stack.keep_newest(edit self, count: Int) {
   claim identical(@items(), newest_of((old self).items(), count))
 
   while @entries.size > count {
-    invariant min(count, old @size()) <= @size() <= old @size()
+    // Only the oldest entries have gone.
     invariant identical(@items(), newest_of((old self).items(), @size()))
     decreases @entries.size
 

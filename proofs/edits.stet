@@ -22,7 +22,6 @@ proof fn sorting_keeps_changes<T: Owned>(order: [Int], edits: [Edit<T>]) {
   claim has_change(listed_by(order, edits)) == has_change(edits)
 
   pigeonhole_in_range(order, index => index, 0, edits.size)
-  prove every i in 0..order.size { identical(listed_by(order, edits)[i], edits[order[i]]) }
 }
 
 pub proof fn no_change_keeps_items<T: Owned>(items: [T], edits: [Edit<T>]) {
