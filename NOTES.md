@@ -1,7 +1,7 @@
 # Notes
 
 ## Open questions
-None.
+- What should a cut do to the history of a buffer from `new_by`? The ticket says that a cut works on any buffer and is like a delete, which can be undone. But that buffer can't copy its items, so it can't both hand them over and keep them for undo (rules 9 and 10). For now the cut succeeds, and forgets every undo and redo step. The other choice is to refuse it while the limit is above 0.
 
 ## Rules that must always hold
 1. My items are what a plain list would hold after the same edits. Moving, growing or shrinking the gap never loses, repeats or reorders one, and I never see a blank.
@@ -15,6 +15,8 @@ None.
 9. Undo gives me back exactly the list that I had before that step, and redo the one that I had after it, apart from my changes in place.
 10. No item is ever lost, repeated or dropped twice, in the list or in its history.
 11. An undo or redo never sweeps a batch from the dearer end, and its count is exact.
+12. A cut hands me exactly the items that were in its range, in their order, and leaves the list that a delete would.
+13. A cut's count is exact, and a refused cut changes nothing.
 
 ## Other rules
 - "Last to first" is by position. A batch may list its edits in any order, and every position refers to the list as it was before the batch.
@@ -29,6 +31,8 @@ None.
 - A new buffer gives back its list's spare memory, which can briefly take a second copy of the list. That isn't counted as moves.
 - The gap always has at least one slot.
 - With a history limit of 0, removed items are dropped by the time their edit or batch returns, in no set order.
+- A cut moves, counts, shrinks, parks the gap and fails as a delete of its range would. Handing an item over isn't a move, and runs no cleanup on it.
+- Beyond what that delete would cost, a cut takes time and memory in proportion to its range, and never to the list's length.
 
 ### History
 - The limit counts undo and redo steps together. It starts at 0, and a negative one means 0. The oldest undo steps are forgotten first, and then the redo steps farthest from the present.
@@ -38,7 +42,10 @@ None.
 - Undo and redo return how many items moved, and add that to the total. With no step to take, they return none, and leave the items and the gap alone.
 - A batch is undone as one batch, which puts what each edit removed in place of what it added, and is redone as the batch that it was. Both leave out edits that added and removed nothing, and are swept like any batch, from where the gap is now. A single edit is a batch of one.
 - A group's edits and batches are undone one after another, newest first, and redone oldest first. Passing an item into or out of the history isn't a move.
-- The history holds the removed items themselves. They're dropped, in no set order, by the end of the call that forgets their step, or with the buffer, or by `into_list`.
+- In a buffer from `new` or `new_plain`, a cut is a step as its delete would be. The history keeps copies of the items as they were when cut, and undoing it doesn't take back the caller's.
+- In a buffer from `new_by`, whatever its item type, a cut that removes an item forgets all undo and redo steps. The limit stays, and so do open groups, whose next change begins a new step.
+- A cut that's refused or empty leaves the history alone, in any buffer.
+- Apart from a cut's, the history holds the removed items themselves. They're dropped, in no set order, by the end of the call that forgets their step, or with the buffer, or by `into_list`.
 - A change in place isn't a step, and stays with its item through undo and redo.
 - The history's time and memory are in proportion to the edits and items that it records, and never to the list's length or the limit. A limit of 0 costs nothing.
 - A copy of a buffer has its own copy of the history.
