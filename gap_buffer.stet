@@ -35,6 +35,9 @@ pub type Direction = planning.Direction
 // Which way a batch was swept, and how many items that moved.
 pub data Sweep { direction: Direction, moved: Int }
 
+// The items that a cut handed over, and how many of the others it moved.
+pub data Cut<T: Owned> { items: List<T>, moved: Int }
+
 // The items in order, for use in claims.
 pub spec fn GapBuffer.items(self) -> [T] { @array.items() }
 
@@ -233,6 +236,19 @@ pub inline fn GapBuffer.replace(
   @array.put_before_gap(items)
   @array.release_room()
   @moved() - moved_before
+}
+
+// Like `delete`, and hands over the items that were in the range.
+//
+// Undo would need those items, so a cut that removes any forgets every undo and redo step.
+pub fn GapBuffer.cut(edit self, start: Int, end: Int) -> Cut<T> fails OutOfRange {
+  check_range(start, end, @size())
+  moved_before = @moved()
+  items = @array.take_out(start, end)
+  if start < end and edit @history is some(history) { history.forget_all_steps() }
+  @array.remove(start, end, drop)
+  @array.release_room()
+  Cut { items, moved: @moved() - moved_before }
 }
 
 // What a single edit does. It moves the items between the gap and its range, and no others unless

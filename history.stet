@@ -131,6 +131,11 @@ pub fn History.record_edit(
   @record(take_reverse_of_one(edit array, start, end, added))
 }
 
+// Groups stay open, and their next change begins a new step.
+pub fn History.forget_all_steps(edit self) {
+  self = History { limit: @limit, open_groups: @open_groups }
+}
+
 fn forget_extra_steps<T: Owned>(
   edit undos: Stack<Step<T>>,
   edit redos: Stack<Step<T>>,

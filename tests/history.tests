@@ -122,6 +122,33 @@ test "a change in place isn't a step, and stays with its item" {
   expect shown(buffer) == "AY|c"
 }
 
+test "a cut that's refused or empty leaves the history alone" {
+  var buffer = buffer_of("abc")
+  type_at_end(edit buffer, "de")
+  buffer.undo()
+  expect buffer.cut(2, 9) fails OutOfRange { .. }
+  expect buffer.cut(1, 1).items.is_empty()
+  expect counts(buffer) == (1, 1) and shown(buffer) == "a|bcd"
+  expect buffer.redo() == 3 and shown(buffer) == "abcde|"
+}
+
+test "a cut from a buffer that can't copy forgets every step, and keeps the limit and the groups" {
+  var buffer = GapBuffer<u8>.new_by("ab", blank)
+  buffer.set_history_limit(2)
+  type_at_end(edit buffer, "cde")
+  buffer.undo()
+  buffer.open_group()
+  if each(true, false) { buffer.replace(0, 1, "A") }
+  _ = buffer.cut(0, 2)
+  expect counts(buffer) == (0, 0)
+  type_at_end(edit buffer, "xy")
+  expect counts(buffer) == (1, 0)
+  expect buffer.undo() == 0 and shown(buffer) == "cd|"
+  expect buffer.undo() is none
+  type_at_end(edit buffer, "xyz")
+  expect counts(buffer) == (2, 0)
+}
+
 test "a copy of a buffer has a history of its own" {
   var buffer = buffer_of("abc")
   buffer.delete(0, 2)

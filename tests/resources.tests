@@ -39,6 +39,31 @@ test "a short or long range is dropped, before, around or after the gap" {
   expect released() == List.filled_by(count, i => 40 + i)
 }
 
+test "a cut's items go to another buffer, and each is cleaned up once, by the buffer that has it" {
+  (p, q, r) = (1, 2, 3)
+  var first = GapBuffer.new_by([voice(p), voice(q), voice(r)], silence)
+  var second = GapBuffer.new_by([], silence)
+  first.set_history_limit(each(0, 10))
+  cut = first.cut(0, 2)
+  expect cut.moved == 1
+  second.insert_all(0, cut.items)
+  expect notes_of(first) == [r] and notes_of(second) == [p, q] and released() == []
+  drop(first)
+  expect released() == [r]
+  drop(second)
+  expect released() == [p, q, r]
+}
+
+test "a cut drops none of a short or long range, before, around or after the gap" {
+  var voices = GapBuffer.new_by(List.filled_by(100, voice), silence)
+  voices.insert_all(each(0, 40, 44, 100), [])
+  count = each(8, 9, 30)
+  cut = voices.cut(40, 40 + count)
+  expect released() == []
+  drop(cut)
+  expect released() == List.filled_by(count, i => 40 + i)
+}
+
 fn no_file() -> io.Reader? { none }
 
 test "it holds items that have to stay on one thread" {
