@@ -14,7 +14,7 @@ pub type Copier<T: Owned> {
   reset: fn(edit [T]),
   shift: fn(edit [T], Size, Size, Size),
   is_plain: Bool,
-  duplicate: fn([T]) -> List<T>,  // This is only for the claims, which try `shift` on a copy.
+  duplicate: fn([T]) -> List<T>,  // The claims use this too, to try `shift` on a copy.
 }
   // The prover can't see which functions are stored, so these say what they have to do.
   claim every slots: List<T> {
@@ -64,6 +64,14 @@ pub inline fn Blanks.one(self) -> T {
   match self {
     :copied(copier) => copier.make(())
     :made_by(make_blank) => make_blank()
+  }
+}
+
+// Copies the items, if the constructor knew how to.
+pub fn Blanks.duplicate(self, items: [T]) -> List<T>? {
+  match self {
+    :copied(copier) => copier.duplicate(items)
+    :made_by(_) => none
   }
 }
 

@@ -107,6 +107,9 @@ pub fn GapArray.take_out(edit self, start: Size, end: Size) -> List<T> {
   taken
 }
 
+// Returns none if the array has no way to copy its items.
+pub fn GapArray.copy_of(self, items: [T]) -> List<T>? { @blanks.duplicate(items) }
+
 // Nothing has changed but the items in the range.
 pub spec fn GapArray.is_same_outside(self, before: GapArray<T>, start: Int, end: Int) -> Bool {
   0 <= start <= end <= @size()

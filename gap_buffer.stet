@@ -240,12 +240,13 @@ pub inline fn GapBuffer.replace(
 
 // Like `delete`, and hands over the items that were in the range.
 //
-// Undo would need those items, so a cut that removes any forgets every undo and redo step.
+// A history keeps copies of them, to undo the cut. A buffer from `new_by` can't make copies, so
+// there a cut that removes an item forgets every undo and redo step.
 pub fn GapBuffer.cut(edit self, start: Int, end: Int) -> Cut<T> fails OutOfRange {
   check_range(start, end, @size())
   moved_before = @moved()
   items = @array.take_out(start, end)
-  if start < end and edit @history is some(history) { history.forget_all_steps() }
+  if edit @history is some(history) { history.record_cut(@array, start, items) }
   @array.remove(start, end, drop)
   @array.release_room()
   Cut { items, moved: @moved() - moved_before }

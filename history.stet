@@ -131,9 +131,15 @@ pub fn History.record_edit(
   @record(take_reverse_of_one(edit array, start, end, added))
 }
 
-// Groups stay open, and their next change begins a new step.
-pub fn History.forget_all_steps(edit self) {
-  self = History { limit: @limit, open_groups: @open_groups }
+// Records a cut of these items, which go to the caller.
+pub fn History.record_cut(edit self, array: GapArray<T>, start: Size, items: [T]) {
+  if items.is_empty() { return }
+  if array.copy_of(items) is some(copies) {
+    @record([:insert(start, copies)])
+  } else {
+    // No step could give back its list without them. An open group's next change begins a new one.
+    self = History { limit: @limit, open_groups: @open_groups }
+  }
 }
 
 fn forget_extra_steps<T: Owned>(

@@ -132,6 +132,26 @@ test "a cut that's refused or empty leaves the history alone" {
   expect buffer.redo() == 3 and shown(buffer) == "abcde|"
 }
 
+test "a cut from a buffer that can copy is a step, whose undo leaves the caller's items alone" {
+  var buffer = if each(true, false) {
+    GapBuffer<u8>.new("hello world", blank())
+  } else {
+    GapBuffer<u8>.new_plain("hello world", blank())
+  }
+
+  buffer.set_history_limit(10)
+  buffer.replace(0, 1, "J")
+  cut = buffer.cut(0, 6)
+  buffer.insert_all(5, cut.items)
+  if edit buffer.get(5) is some(letter) { letter = 'C' }
+  expect shown(buffer) == "worldCello |" and counts(buffer) == (3, 0)
+  expect buffer.undo() == 0 and shown(buffer) == "world|"
+  expect buffer.undo() == 5 and shown(buffer) == "Jello |world" and cut.items == "Jello ".bytes
+  expect buffer.undo() == 5 and shown(buffer) == "h|ello world"
+  while buffer.redo() is not none {}
+  expect shown(buffer) == "worldCello |"
+}
+
 test "a cut from a buffer that can't copy forgets every step, and keeps the limit and the groups" {
   var buffer = GapBuffer<u8>.new_by("ab", blank)
   buffer.set_history_limit(2)
