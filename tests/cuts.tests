@@ -1,6 +1,7 @@
 // Examples of cuts, and how they compare with deletes.
 
 import gap_buffer { Cut, GapBuffer, OutOfRange }
+import sim
 
 fn zero() -> Int { 0 }
 
@@ -71,4 +72,15 @@ test "a cut of any range leaves what a delete would, wherever the gap was" {
       expect cut_from.moved() == deleted_from.moved()
     }
   }
+}
+
+test "beyond what a delete would, a cut only asks for the memory of its range" {
+  size = each(100, 10_000)
+  var cut_from = buffer_of(List.filled(size, 1))
+  limit = each(0, 10)
+  cut_from.set_history_limit(limit)
+  var deleted_from = copy cut_from
+  for_delete = sim.bytes_allocated(() => { deleted_from.delete(40, 60) })
+  for_cut = sim.bytes_allocated(() => { _ = cut_from.cut(40, 60) })
+  expect for_cut <= for_delete + 20 * 8
 }

@@ -2,7 +2,7 @@
 // ids, so that a change in place stays with its item. Each step has the whole list from before it
 // and from after it.
 
-import gap_buffer { Sweep }
+import gap_buffer { Cut, Sweep }
 
 import ./plain_buffer { Change, PlainBuffer }
 
@@ -59,6 +59,19 @@ pub fn PlainHistory.apply<T: Owned + Copy>(edit self, changes: [Change<T>]) -> S
   step.batches.push(Batch { made: batch, undone: undoing(batch, before) })
   @forget()
   sweep
+}
+
+// A cut is a delete, but no step survives one that takes items which can't be copied.
+pub fn PlainHistory.cut<T: Owned + Copy>(
+  edit self,
+  start: Int,
+  end: Int,
+  can_copy: Bool,
+) -> Cut<T> {
+  before = @items()
+  moved = @apply([Change { start, end, items: [] }]).moved
+  if start < end and not can_copy { (@steps, @done, @has_group_changed) = ([], 0, false) }
+  Cut { items: before[start..end], moved }
 }
 
 // Each edit's new items are replaced by those that it removed.

@@ -123,7 +123,7 @@ test "an item is dropped just once, as soon as no undo or redo could bring it ba
   var rng = random.new(seed), plain = PlainHistory.new(List.filled_by(12, i => i))
   var voices = GapBuffer.new_by(List.filled_by(12, voice), silence)
   for round in 0..30 {
-    match if round == 0 { 0 } else { rng.below(12) } {
+    match if round == 0 { 0 } else { rng.below(13) } {
       0 => {
         limit = rng.below(6)
         voices.set_history_limit(limit)
@@ -135,6 +135,7 @@ test "an item is dropped just once, as soon as no undo or redo could bring it ba
       }
       2..=4 => expect voices.undo() == plain.undo()
       5 => expect voices.redo() == plain.redo()
+      6 => cut_some(edit voices, edit plain, edit rng)
       else => replace_some(edit voices, edit plain, edit rng)
     }
 
@@ -146,6 +147,16 @@ test "an item is dropped just once, as soon as no undo or redo could bring it ba
 
   drop(voices)
   expect released() == plain.values
+}
+
+// The items are only released when they're dropped here.
+fn cut_some(edit voices: GapBuffer<Voice?>, edit plain: PlainHistory<Int>, edit rng: random.Rng) {
+  start = rng.below(voices.size() + 1)
+  end = min(start + rng.below(12), voices.size())
+  (cut, expected) = (voices.cut(start, end), plain.cut(start, end, can_copy: false))
+  expect cut.items.map(item => item?.note else -1) == expected.items and cut.moved == expected.moved
+  expect not released().any(note => expected.items.has(note))
+  drop(cut)
 }
 
 // Makes a single edit, or a batch of two.

@@ -24,6 +24,7 @@ type Session<T: Owned + Copy + Equal> {
   plain: PlainHistory<T>,
   rng: Rng,
   item_of: fn(Int) -> T,
+  can_copy: Bool,
 }
 
 fn Session.change(edit self, start: Int, end: Int, added: Int) -> Change<T> {
@@ -42,6 +43,17 @@ fn Session.edit_once(edit self, at: Int, removed: Int, added: Int) {
   }
 
   expect moved == @plain.apply([change]).moved
+}
+
+fn Session.cut_and_maybe_paste(edit self, start: Int) {
+  end = min(start + @rng.below([3, 20, 1000][@rng.below(3)]), @buffer.size())
+  cut = @buffer.cut(start, end)
+  expect cut == @plain.cut(start, end, @can_copy)
+  if @rng.below(2) == 0 { return }
+
+  at = @rng.below(@buffer.size() + 1)
+  paste = Change { start: at, end: at, items: cut.items }
+  expect @buffer.insert_all(at, cut.items) == @plain.apply([paste]).moved
 }
 
 // The edits may touch. They're listed in order, backward or shuffled, and a few batches have an
@@ -88,7 +100,7 @@ fn as_edit<T: Owned + Copy>(change: Change<T>) -> Edit<T> {
 fn Session.step(edit self) {
   (size, gap) = (@buffer.size(), @buffer.gap_position())
   anywhere = @rng.below(size + 1)
-  match @rng.below(16) {
+  match @rng.below(18) {
     0 => @edit_once(anywhere, 0, 1)
     1 => @edit_once([0, size][@rng.below(2)], 1, 1)
     2 => @edit_once(anywhere / 8, @rng.below(2 * size + 1), @rng.below(3))
@@ -96,6 +108,7 @@ fn Session.step(edit self) {
     // This all but closes the gap, or just outgrows it.
     4 if size < 2000 => @edit_once(anywhere, 0, max(0, @buffer.capacity() - size - @rng.below(9)))
     5..=8 => @edit_in_batch()
+    9..=10 => @cut_and_maybe_paste(anywhere)
     else => @edit_once(gap + @rng.between(-70, 70), @rng.below(3), @rng.below(3))
   }
 }
@@ -140,10 +153,18 @@ fn play<T: Owned + Copy + Equal>(
   seed: Int,
   take item_of: fn(Int) -> T,
   new_buffer: fn(take List<T>) -> GapBuffer<T>,
+  can_copy: Bool = true,
 ) {
   var rng = random.new(seed)
   items = List.filled_by(rng.below(3) * rng.below(500), i => item_of(i))
-  var session = Session { buffer: new_buffer(items), plain: PlainHistory.new(items), rng, item_of }
+  var session = Session {
+    buffer: new_buffer(items),
+    plain: PlainHistory.new(items),
+    rng,
+    item_of,
+    can_copy,
+  }
+
   for _ in 0..60 {
     session.step()
     session.expect_agreement()
@@ -177,7 +198,7 @@ test "sessions on lines agree with the plain version" (seed: Int) {
 }
 
 test "sessions on steps agree with the plain version" (seed: Int) {
-  play(seed, step_of, items => GapBuffer.new_by(items, no_step))
+  play(seed, step_of, items => GapBuffer.new_by(items, no_step), can_copy: false)
 }
 
 test "sessions on buffers of plain items agree with the plain version" (seed: Int) {
