@@ -67,8 +67,13 @@ pub inline fn Blanks.one(self) -> T {
   }
 }
 
+pub spec fn Blanks.can_copy(self) -> Bool { self is :copied(_) }
+
 // Copies the items, if the constructor knew how to.
 pub fn Blanks.duplicate(self, items: [T]) -> List<T>? {
+  claim (result is not none) == @can_copy()
+  claim if result is some(copies) { identical(copies, items) }
+
   match self {
     :copied(copier) => copier.duplicate(items)
     :made_by(_) => none

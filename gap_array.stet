@@ -25,11 +25,14 @@ pub spec fn GapArray.shape(self) -> Shape {
   Shape { size: @items().size, gap_position: @gap_start, capacity: @slots.size, moved: @moved }
 }
 
+pub spec fn GapArray.can_copy(self) -> Bool { @blanks.can_copy() }
+
 // Puts a gap after the items.
 pub fn GapArray.new(take items: List<T>, gap_size: Size, take blanks: Blanks<T>) -> GapArray<T> {
   require gap_size > 0
   claim identical(result.items(), old items)
   claim result.gap_start == old items.size and result.gap_size() == gap_size and result.moved == 0
+  claim result.can_copy() == (old blanks).can_copy()
 
   // The list may have room for far more than the gap. Shrinking it can take a copy, which is
   // smaller without the blanks.

@@ -26,6 +26,7 @@ pub type GapBuffer<T: Owned> { array: GapArray<T>, history: History<T>? = none }
   // The array stays in proportion to the items.
   claim @array.capacity() <= 3 * @array.size() + 32
   claim if @history is some(history) { history.fits(@array.size()) }
+  claim every pub method except [get] { @can_copy() == old @can_copy() }
 
 pub type Edit<T: Owned> = edits.Edit<T>
 pub type OutOfRange = edits.OutOfRange
@@ -50,13 +51,16 @@ spec fn GapBuffer.timeline(self) -> Timeline<T> {
   history.timeline(@items())
 }
 
+// Whether the buffer can copy its items, and so undo a cut, for use in claims.
+pub spec fn GapBuffer.can_copy(self) -> Bool { @array.can_copy() }
+
 // Makes a buffer of the items, with the gap after them. The gap is filled with copies of `blank`,
 // which can't be read back, so choose a cheap value such as 0 or "".
 pub inline fn GapBuffer.new<T: Owned + Copy + Equal>(
   take items: List<T>,
   blank: T,
 ) -> GapBuffer<T> {
-  claim result.is_new(old items)
+  claim result.is_new(old items) and result.can_copy()
 
   with_blanks(items, Blanks.copies_of(blank))
 }
@@ -64,7 +68,7 @@ pub inline fn GapBuffer.new<T: Owned + Copy + Equal>(
 // Like `new`, and faster, for items that own no memory, such as numbers, Chars and small records of
 // them. They're copied across the gap in bulk, and a removed one isn't wiped from it.
 pub inline fn GapBuffer.new_plain<T: Plain + Equal>(take items: List<T>, blank: T) -> GapBuffer<T> {
-  claim result.is_new(old items)
+  claim result.is_new(old items) and result.can_copy()
 
   with_blanks(items, Blanks.plain(blank))
 }
@@ -72,14 +76,14 @@ pub inline fn GapBuffer.new_plain<T: Plain + Equal>(take items: List<T>, blank: 
 // Like `new`, for items that can't be copied or compared. It calls `make_blank` for each empty
 // slot.
 pub inline fn GapBuffer.new_by(take items: List<T>, take make_blank: fn() -> T) -> GapBuffer<T> {
-  claim result.is_new(old items)
+  claim result.is_new(old items) and not result.can_copy()
 
   with_blanks(items, Blanks.by_calling(make_blank))
 }
 
 // This and the constructors are inline so that the compiler can see when a buffer has no history.
 inline fn with_blanks<T: Owned>(take items: List<T>, take blanks: Blanks<T>) -> GapBuffer<T> {
-  claim result.is_new(old items)
+  claim result.is_new(old items) and result.can_copy() == (old blanks).can_copy()
 
   gap_size = sizing.fresh_gap(items.size)
   GapBuffer { array: GapArray.new(items, gap_size, blanks) }
@@ -243,6 +247,20 @@ pub inline fn GapBuffer.replace(
 // A history keeps copies of them, to undo the cut. A buffer from `new_by` can't make copies, so
 // there a cut that removes an item forgets every undo and redo step.
 pub fn GapBuffer.cut(edit self, start: Int, end: Int) -> Cut<T> fails OutOfRange {
+  claim succeeds == (0 <= start <= end <= old @size())
+  claim if fails range { range == OutOfRange { start, end, size: old @size() } }
+  claim if fails { identical(self, old self) }
+  claim if succeeds { identical(result.items, (old self).items()[start..end]) }
+  claim if succeeds {
+    identical(@items(), (old self).items()[..start] + (old self).items()[end..])
+  }
+
+  claim if succeeds { @shape() == (old self).shape().after_edit(start, end, 0) }
+  claim if succeeds { @moved() == old @moved() + result.moved }
+  claim if succeeds {
+    identical(@timeline(), (old self).timeline().after_cut(@items(), start < end, old @can_copy()))
+  }
+
   check_range(start, end, @size())
   moved_before = @moved()
   items = @array.take_out(start, end)

@@ -133,6 +133,21 @@ pub fn History.record_edit(
 
 // Records a cut of these items, which go to the caller.
 pub fn History.record_cut(edit self, array: GapArray<T>, start: Size, items: [T]) {
+  claim every size: Int {
+    if start <= size and (old self).fits(size + items.size) { @fits(size) }
+  }
+
+  claim every before: [T] {
+    every after: [T] {
+      if start <= after.size and identical(before, after[..start] + items + after[start..]) {
+        identical(
+          @timeline(after),
+          (old self).timeline(before).after_cut(after, items.size > 0, array.can_copy()),
+        )
+      }
+    }
+  }
+
   if items.is_empty() { return }
   if array.copy_of(items) is some(copies) {
     @record([:insert(start, copies)])

@@ -57,6 +57,14 @@ pub fn edit_once(edit buffer: GapBuffer<Int>, take change: SingleEdit) {
   }
 }
 
+pub fn cut_once(edit buffer: GapBuffer<Int>, start: Int, end: Int) {
+  require buffer.moved() <= most_moved
+  claim never panics
+  claim terminates
+
+  _ = buffer.cut(start, end)
+}
+
 pub fn check_batch(buffer: GapBuffer<Int>, batch: [Edit<Int>]) {
   proved require added_by(batch) <= most_added
   claim never panics
@@ -111,6 +119,29 @@ pub fn undo_and_redo(
   proof_only(undone == before and buffer.items() == after)
 }
 
+// A cut loses and repeats nothing, so pasting its items back gives the list that there was.
+pub fn cut_and_paste_back(edit buffer: GapBuffer<Int>, start: Int, end: Int) {
+  require 0 <= start <= end <= buffer.size()
+  claim succeeds and buffer.items() == (old buffer).items()
+
+  buffer.insert_all(start, buffer.cut(start, end).items)
+}
+
+// Undo never gives a wrong list after a cut. If the buffer can copy, it takes the cut back, and
+// otherwise it has no step to take. This too says so without timelines.stet.
+pub fn cut_and_undo(edit buffer: GapBuffer<Int>, limit: Int, start: Int, end: Int) -> Bool {
+  require limit > 0, 0 <= start < end <= buffer.size()
+  spec before = (old buffer).items()
+  claim succeeds and result == old buffer.can_copy()
+  claim if succeeds {
+    buffer.items() == if result { before } else { before[..start] + before[end..] }
+  }
+
+  buffer.set_history_limit(limit)
+  _ = buffer.cut(start, end)
+  buffer.undo() is not none
+}
+
 // `get` lends out the item itself, so it can't have this claim of its own.
 pub fn change_in_place(edit buffer: GapBuffer<Int>, at: Int, new_item: Int) {
   spec before = (old buffer).items()
@@ -119,6 +150,7 @@ pub fn change_in_place(edit buffer: GapBuffer<Int>, at: Int, new_item: Int) {
   claim buffer.gap_position() == old buffer.gap_position() and buffer.moved() == old buffer.moved()
   claim buffer.undo_count() == old buffer.undo_count()
   claim buffer.redo_count() == old buffer.redo_count()
+  claim buffer.can_copy() == old buffer.can_copy()
 
   if edit buffer.get(at) is some(item) { item = new_item }
 }

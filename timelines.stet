@@ -30,6 +30,12 @@ pub spec fn Timeline.after_edit(self, present: [T], is_change: Bool) -> Timeline
   }
 }
 
+// A cut is like a delete, but no step survives one that takes items which can't be copied.
+pub spec fn Timeline.after_cut(self, present: [T], is_change: Bool, can_copy: Bool) -> Timeline<T> {
+  if can_copy or not is_change { return @after_edit(present, is_change) }
+  Timeline { ..self, past: [], present, future: [], has_open_step: false }
+}
+
 pub spec fn Timeline.after_undo(self) -> Timeline<T> {
   closed = @with_groups_closed()
   present = @past.last() else return closed
