@@ -1,7 +1,7 @@
 #!/bin/sh
 # An importer proves the package's claims again, for its own item types and with just the
 # constructors that it uses. So this program has a type for each kind of item, uses only one
-# constructor for each type, and has claims that rely on what edits, undo and redo do.
+# constructor for each type, and has claims that rely on what edits, cuts, undo and redo do.
 set -eu
 package=$(pwd)
 work=$(mktemp -d)
@@ -37,10 +37,20 @@ fn undo_and_redo<T: Owned>(edit buffer: GapBuffer<T>) {
   buffer.redo()
 }
 
+fn move_first_to_end<T: Owned>(edit buffer: GapBuffer<T>) {
+  require buffer.size() > 0
+  spec before = (old buffer).items()
+  claim succeeds and identical(buffer.items(), before[1..] + before[..1])
+
+  cut = buffer.cut(0, 1)
+  buffer.insert_all(buffer.size(), cut.items)
+}
+
 fn edit_with_history<T: Owned>(edit buffer: GapBuffer<T>, take item: T) {
   buffer.set_history_limit(10)
   replace_first(edit buffer, item)
   undo_and_redo(edit buffer)
+  move_first_to_end(edit buffer)
 }
 
 fn main() {
