@@ -21,6 +21,18 @@ fn main() {
 ```
 demo/main.stet is a longer program, which edits a line and a drum pattern.
 
+## Cut and paste
+```stet
+var line = GapBuffer<u8>.new_plain("hello world", blank: 0)
+cut = line.cut(0, 6)
+Console.print("[{cut.items.utf8_lossy()}] {cut.moved}")  // [hello ] 5
+
+// The items are now yours, to put in this buffer or another, even if they can't be copied.
+line.insert_all(5, cut.items)
+Console.print("[{line.list().utf8_lossy()}]")  // [worldhello ]
+```
+A cut can be undone in a buffer from `new` or `new_plain`. **In one from `new_by`, it forgets the whole history.** See History, below.
+
 ## Undo and redo
 ```stet
 var line = GapBuffer<u8>.new_plain("hello", blank: 0)
@@ -48,6 +60,7 @@ A range runs from `start` up to but not including `end`.
 | `GapBuffer.new_plain(items, blank)` | The same, and faster, for items that own no memory, such as numbers, Chars and small records of them. Removed items aren't wiped from the gap, though no call can read them. |
 | `GapBuffer.new_by(items, make_blank)` | Like `new`, for items that can't be copied or compared, given a named function that returns a blank. If items have a cleanup, hold them as `T?` and return `none`. |
 | `insert(at, item)`, `insert_all(at, items)`, `delete(start, end)`, `replace(start, end, items)` | Make one edit, leave the gap after its new items, and return how many items moved. |
+| `cut(start, end)` | Like `delete`, but returns the range's `items` as one list, and how many others it `moved`. |
 | `apply(batch)` | Makes a list of `:insert(at, items)`, `:delete(start, end)` and `:replace(start, end, items)`. Returns the sweep's `direction` and how many items it `moved`. |
 | `check(batch)` | Fails as `apply` would, without taking the batch. |
 | `slices(start, end)` | Returns the range as two slices, before and after the gap. Either may be empty. |
@@ -63,11 +76,13 @@ A bad range fails with `OutOfRange`. A refused edit or batch drops the new items
 
 **Batches.** The edits may be listed in any order, and give the same list as making them from the last position to the first. They may touch. Inserts at one position keep their order, and go before a replacement that starts there. If two edits remove the same item, or one inserts strictly inside what another removes, the batch fails with `Overlap`, which has their indexes.
 
-**Moves.** An item counts as moved each time that the gap passes it, and each time that the array is resized. Putting an item in or removing it isn't a move. The array is resized to 1.5 × size + 16 slots, when the gap would close or when that would more than halve it.
+**Moves.** An item counts as moved each time that the gap passes it, and each time that the array is resized. Putting an item in, removing it or handing it over isn't a move. The array is resized to 1.5 × size + 16 slots, when the gap would close or when that would more than halve it.
 
 **History.** Each edit or batch that adds or removes an item is a step, and forgets all redo steps. When there are too many, the oldest undo steps are forgotten first, and then the farthest redo steps. Groups nest, and only the outermost matters. `undo`, `redo` and `set_history_limit` first close all that are open. Each batch is undone and redone as a batch, from wherever the gap is, and a single edit is a batch of one.
 
 The history holds the removed items themselves, so it works for those that can't be copied. They're dropped when their step is forgotten, or with the buffer. A change in place isn't a step, and stays with its item. The limit counts steps and not bytes, so a group keeps growing for as long as it's left open.
+
+A cut's items go to you, so the history keeps copies of them, and the cut is a step just as a delete is. Undoing it doesn't take yours back. A buffer from `new_by` can't make copies, whatever its item type, and no earlier list could be given back without those items. So there a cut that removes an item forgets every undo and redo step. The limit and any open groups stay.
 
 **Cores.** A buffer from `new` or `new_plain` shares a move of 131,072 items or more among the cores, if its gap is at least that large. So a program that uses one links Stet's runtime for threads, which is about 1 MB. A buffer from `new_by` only uses the caller's thread.
 
@@ -81,8 +96,10 @@ The history holds the removed items themselves, so it works for those that can't
 - A batch is swept in the direction that moves fewer items, counting resizes, and forward on a tie. The array only grows if that sweep would close the gap.
 - However many edits a batch has, it moves at most 3 × its old size + its new size.
 - The array never has more than 3 × size + 32 slots.
+- A cut hands over exactly the items that were in its range, in their order. It leaves the list, gap position, capacity and count that a delete would, and is refused when and as a delete is, with the buffer unchanged.
+- In a buffer from `new` or `new_plain`, a cut is the same step as a delete. In one from `new_by`, a cut that removes an item leaves no step to undo or redo.
 - Undo gives back exactly the list from before the latest step, and redo the one from after it, if no item has been changed in place since. They return none exactly when there's no step to take, and then leave the items and the gap alone.
-- Edits, batches, groups, undo, redo and the limit keep and forget exactly the steps that timelines.stet defines. That file states the rules for steps under History, in terms of whole lists, and calls none of the code.
+- Edits, cuts, batches, groups, undo, redo and the limit keep and forget exactly the steps that timelines.stet defines. That file states the rules for steps under History, in terms of whole lists, and calls none of the code.
 - Undo and redo sweep each batch that the history holds in the direction that moves fewer items, and leave the gap position, capacity and count that shapes.stet defines for those batches.
 - On a buffer of Ints, every call ends, and apart from `undo`, `redo` and `open_group`, none panics, whatever positions it's given (proved.stet). That's while `moved()` is at most 9 × 10^18, for batches that add at most 2^48 items, and with a `make_blank` that just returns a constant. It doesn't cover running out of memory.
 
@@ -96,11 +113,12 @@ A claim of your own can rely on these, with any constructor. In a program, somet
 - That no call panics with other item types, and that `undo`, `redo` and `open_group` don't with any.
 - That the batches in the history are the very ones that were made, and their reverses, and not just others that give the same lists. That decides what an undo or a redo moves.
 - That a change in place stays with its item through undo and redo.
+- That a cut runs no cleanup on its items, and that its extra time and memory don't depend on the list's length. test/long_cuts.stet makes a million cuts in ten million items.
 - That an item in the history is dropped once, by the call that forgets its step.
 - That a history's time and memory don't depend on the list's length or on the limit. test/long_history.stet takes a million steps on ten million items.
 - That a single edit's count matches the items whose slots changed, and that resizes are rare.
 - Which pair an `Overlap` names, if there are several.
-- That a removed item has been dropped when its edit or batch returns, if the limit is 0.
+- That a deleted or replaced item has been dropped when its edit or batch returns, if the limit is 0.
 - That the array takes the memory of just its slots, even if it was made from a list with room to spare.
 - That moves on real threads give the same answers. test/sessions.sh plays long sessions, and test/shared_moves.stet puts moves, gaps and resizes on each side of 131,072.
 

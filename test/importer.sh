@@ -22,7 +22,15 @@ fn add_title(edit lines: GapBuffer<Text>) {
   lines.insert(0, "title")
 }
 
-// The example in README.md.
+// These two are examples in README.md.
+fn move_a_word() {
+  var line = GapBuffer<u8>.new_plain("hello world", blank: 0)
+  cut = line.cut(0, 6)
+  Console.print("[{cut.items.utf8_lossy()}] {cut.moved}")
+  line.insert_all(5, cut.items)
+  Console.print("[{line.list().utf8_lossy()}]")
+}
+
 fn undo_a_word() {
   var line = GapBuffer<u8>.new_plain("hello", blank: 0)
   line.set_history_limit(100)
@@ -47,6 +55,7 @@ fn main() {
   lines.apply([:delete(0, 1)])
   add_title(edit lines)
   Console.print("{lines.size()}")
+  move_a_word()
   undo_a_word()
 }
 PROGRAM
@@ -56,6 +65,8 @@ stet run src/main.stet > answers
 diff - answers <<ANSWERS
 backward, 13
 1
+[hello ] 5
+[worldhello ]
 nothing to undo
 1 to undo, 1 to redo
 hello world
