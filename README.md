@@ -87,25 +87,40 @@ A cut's items go to you, so the history keeps copies of them, and the cut is a s
 **Cores.** A buffer from `new` or `new_plain` shares a move of 131,072 items or more among the cores, if its gap is at least that large. So a program that uses one links Stet's runtime for threads, which is about 1 MB. A buffer from `new_by` only uses the caller's thread.
 
 ## What's proved
+**Edits and reads**
 - A new buffer holds the items that it was given, with the gap after them.
 - Single edits, `get`, `slices`, `list` and `into_list` give what a plain list would. `slices` splits its range at the gap, and a change through `get` affects only that item.
 - A batch gives the same list as making its edits from last to first, whichever way it's swept.
-- An edit or a batch is refused exactly when it's out of range or two of its edits overlap, and then the buffer is unchanged.
+- A cut hands over exactly the items that were in its range, in their order, and leaves the list that a delete would.
+- An edit, a cut or a batch is refused exactly when it's out of range or two of its edits overlap, and then the buffer is unchanged.
 - `OutOfRange` names the first bad range that's listed. If there's none, `Overlap` names two edits that do overlap. `check` fails with the very same value as `apply`.
-- Every edit and batch leaves exactly the gap position, capacity and count that shapes.stet defines, including when it resizes the array. That file states the rules under Moves, and calls none of the code.
+
+**Moves and size**
+- After each edit, cut and batch, the gap's position, the capacity and the count of moves are exactly what the rules above give. A cut's are those of a delete. shapes.stet has the rules in full.
 - A batch is swept in the direction that moves fewer items, counting resizes, and forward on a tie. The array only grows if that sweep would close the gap.
+- Undo and redo follow those same rules for each batch that the history holds.
 - However many edits a batch has, it moves at most 3 × its old size + its new size.
 - The array never has more than 3 × size + 32 slots.
-- A cut hands over exactly the items that were in its range, in their order. It leaves the list, gap position, capacity and count that a delete would, and is refused when and as a delete is, with the buffer unchanged.
-- In a buffer from `new` or `new_plain`, a cut is the same step as a delete. In one from `new_by`, a cut that removes an item leaves no step to undo or redo.
-- Undo gives back exactly the list from before the latest step, and redo the one from after it, if no item has been changed in place since. They return none exactly when there's no step to take, and then leave the items and the gap alone.
-- Edits, cuts, batches, groups, undo, redo and the limit keep and forget exactly the steps that timelines.stet defines. That file states the rules for steps under History, in terms of whole lists, and calls none of the code.
-- Undo and redo sweep each batch that the history holds in the direction that moves fewer items, and leave the gap position, capacity and count that shapes.stet defines for those batches.
-- On a buffer of Ints, every call ends, and apart from `undo`, `redo` and `open_group`, none panics, whatever positions it's given (proved.stet). That's while `moved()` is at most 9 × 10^18, for batches that add at most 2^48 items, and with a `make_blank` that just returns a constant. It doesn't cover running out of memory.
 
-**Where the proofs stop.** They cover buffers from all three constructors, and apart from the last, they're about calls that return. They're checked for sample item types: at least Int, and for `apply` also u8, Char, Text and a record. They treat a move that's shared among cores as if its parts ran in order, and assume the claims of Stet's own libraries, such as its sort. Reads can't move the gap, since the compiler gives them no way to change the buffer.
+**History**
+- Undo gives back exactly the list from before the latest step, and redo the one from after it, if no item has been changed in place since.
+- They return none exactly when there's no step to take, and then leave the items and the gap alone.
+- Steps are made, grouped and forgotten exactly as History, above, says. timelines.stet has the rules in full.
+- In a buffer from `new` or `new_plain`, a cut is the same step as a delete.
+- In a buffer from `new_by`, a cut that removes an item leaves no step to undo or redo. If it's in a group, only the rest of that group is a step. **So undoing a grouped cut and paste removes the pasted items, and doesn't put them back where they were.**
 
-A claim of your own can rely on these, with any constructor. In a program, something that `main` calls has to make a buffer of that item type, or the proof gets stuck on the claims in blanks.stet. One that's only made in a test isn't enough.
+**Panics and hangs**
+- On a buffer of Ints, no call hangs or panics, whatever positions you pass (proved.stet). For `undo`, `redo` and `open_group`, the proof only rules out hanging. It assumes that memory doesn't run out, that `moved()` is at most 9 × 10^18, that a batch adds at most 2^48 items, and that `make_blank` just returns a constant.
+
+**Where the proofs stop.**
+- They cover all three constructors, but only sample item types: at least Int, and for `apply` also u8, Char, Text and a record.
+- Apart from the rule on panics and hangs, they say nothing of a call that panics or never ends.
+- They show that a count follows the rules under Moves. They don't measure what's really copied in memory.
+- They treat a move that's shared among cores as if its parts ran in order, and assume the claims of Stet's own libraries, such as its sort.
+
+Reads can't move the gap, since the compiler gives them no way to change the buffer.
+
+A claim of your own can rely on these proofs, with any constructor. If your project is a program, `main` or something that it calls has to make a buffer of that item type. If only a test makes one, your proof gets stuck on the claims in blanks.stet.
 
 **Checked at run time:** that indexes and counts are in range, wherever the compiler keeps a guard. A batch checks that its counts will fit before it changes anything.
 
