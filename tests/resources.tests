@@ -64,6 +64,43 @@ test "a cut drops none of a short or long range, before, around or after the gap
   expect released() == List.filled_by(count, i => 40 + i)
 }
 
+test "a move in a group leaves nothing to undo, so a later edit can't destroy the moved items" {
+  (p, q, r, s) = (1, 2, 3, 4)
+  var voices = GapBuffer.new_by([voice(p), voice(q), voice(r)], silence)
+  voices.set_history_limit(100)
+  voices.open_group()
+  cut = voices.cut(0, 2)
+  expect cut.moved == 1
+  expect voices.insert_all(1, cut.items) == 1
+  voices.close_group()
+  expect notes_of(voices) == [r, p, q] and voices.undo_count() == 0 and voices.redo_count() == 0
+  expect voices.undo() is none and notes_of(voices) == [r, p, q] and voices.gap_position() == 3
+  expect voices.insert(0, voice(s)) == 3 and voices.undo_count() == 1
+  expect voices.undo() == 0 and notes_of(voices) == [r, p, q] and released() == []
+}
+
+test "after a cut, edits drop what they remove at once, until the outermost group is closed" {
+  (p, q, r, s) = (1, 2, 3, 4)
+  var voices = GapBuffer.new_by([voice(p), voice(q), voice(r)], silence)
+  voices.set_history_limit(100)
+  voices.open_group()
+  voices.open_group()
+  voices.delete(2, 3)
+  cut = voices.cut(0, 1)
+  expect cut.items.map(item => item?.note else -1) == [p] and released() == [r]
+  voices.close_group()
+  voices.apply([:replace(0, 1, [voice(s)])])
+  expect released() == [q, r]
+  voices.insert_all(1, cut.items)
+  voices.close_group()
+  expect notes_of(voices) == [s, p] and voices.undo_count() == 0
+  voices.delete(0, 1)
+  expect voices.undo() == 0 and notes_of(voices) == [s, p]
+  expect voices.undo() is none and released() == [q, r]
+  drop(voices)
+  expect released() == [p, q, r, s]
+}
+
 fn no_file() -> io.Reader? { none }
 
 test "it holds items that have to stay on one thread" {
