@@ -46,7 +46,7 @@ pub spec fn GapBuffer.items(self) -> [T] { @array.items() }
 spec fn GapBuffer.shape(self) -> Shape { @array.shape() }
 
 // The items, and the lists that undo and redo would give, for use in claims.
-spec fn GapBuffer.timeline(self) -> Timeline<T> {
+internal spec fn GapBuffer.timeline(self) -> Timeline<T> {
   history = @history else return without_history(@items())
   history.timeline(@items())
 }

@@ -142,6 +142,74 @@ pub fn cut_and_undo(edit buffer: GapBuffer<Int>, limit: Int, start: Int, end: In
   buffer.undo() is not none
 }
 
+pub type GroupedCall =
+  | single(SingleEdit)
+  | cut(Int, Int)
+  | apply(List<Edit<Int>>)
+  | open_group
+  | close_group
+
+// Whatever is done in a group, undo and redo take all of it or none of it, and they take all of it
+// if the buffer can copy. The claim doesn't use timelines.stet, though the invariants do.
+pub fn group_undo_and_redo(
+  edit buffer: GapBuffer<Int>,
+  limit: Int,
+  take calls: List<GroupedCall>,
+) -> ProofOnly<Bool> {
+  require limit > 0
+  claim result
+
+  spec before = buffer.items()
+  spec var has_differed = false
+  buffer.set_history_limit(limit)
+  buffer.open_group()
+  var inner_groups = 0
+  for call in take calls {
+    invariant buffer.can_copy() == old buffer.can_copy() and buffer.timeline().limit == limit
+    invariant inner_groups >= 0 and buffer.timeline().open_groups == 1 + inner_groups
+    invariant has_differed or buffer.items() == before
+
+    // The group has a step that leads back to its start, or hasn't begun one, or never will.
+    invariant if buffer.timeline().has_open_step {
+      buffer.timeline().past.last() is some(list) and list == before
+    } else if buffer.timeline().after_edit([], true).has_open_step {
+      not has_differed
+    } else {
+      buffer.undo_count() == 0 and buffer.redo_count() == 0 and not buffer.can_copy()
+    }
+
+    match take call {
+      :single(change) => edit_once(edit buffer, change) catch _ {}
+      :cut(start, end) => cut_once(edit buffer, start, end) catch _ {}
+      :apply(batch) => _ = buffer.apply(batch) catch _ {}
+      :open_group => {
+        buffer.open_group()
+        inner_groups += 1
+      }
+      :close_group => if inner_groups > 0 {
+        buffer.close_group()
+        inner_groups -= 1
+      }
+    }
+
+    spec has_differed = has_differed or buffer.items() != before
+  }
+
+  buffer.close_group()
+  spec after = buffer.items()
+  is_undone = buffer.undo() is not none
+  spec undone = buffer.items()
+  buffer.redo()
+  proof_only(
+    if has_differed {
+      buffer.items() == after
+        and if is_undone { undone == before } else { undone == after and not buffer.can_copy() }
+    } else {
+      true
+    }
+  )
+}
+
 // `get` lends out the item itself, so it can't have this claim of its own.
 pub fn change_in_place(edit buffer: GapBuffer<Int>, at: Int, new_item: Int) {
   spec before = (old buffer).items()
