@@ -1,7 +1,7 @@
 # Notes
 
 ## Open questions
-- What should a cut do to the history of a buffer from `new_by`? The ticket says that a cut works on any buffer and is like a delete, which can be undone. But that buffer can't copy its items, so it can't both hand them over and keep them for undo (rules 9 and 10). For now the cut succeeds, and forgets every undo and redo step. The other choice is to refuse it while the limit is above 0.
+None.
 
 ## Rules that must always hold
 1. My items are what a plain list would hold after the same edits. Moving, growing or shrinking the gap never loses, repeats or reorders one, and I never see a blank.
@@ -17,6 +17,7 @@
 11. An undo or redo never sweeps a batch from the dearer end, and its count is exact.
 12. A cut hands me exactly the items that were in its range, in their order, and leaves the list that a delete would.
 13. A cut's count is exact, and a refused cut changes nothing.
+14. Undo and redo never take just part of a group.
 
 ## Other rules
 - "Last to first" is by position. A batch may list its edits in any order, and every position refers to the list as it was before the batch.
@@ -36,14 +37,15 @@
 
 ### History
 - The limit counts undo and redo steps together. It starts at 0, and a negative one means 0. The oldest undo steps are forgotten first, and then the redo steps farthest from the present.
-- An edit or a batch that adds or removes an item is one step, and forgets all redo steps, even if the list looks the same afterward. One that's refused, or adds and removes nothing, leaves the history alone.
-- All that's done in a group is one step, which counts from its first change. Only the outermost group matters, one with no change isn't a step, and closing with none open does nothing.
+- Outside a group, an edit or a batch that adds or removes an item is one step, and forgets all redo steps, even if the list looks the same afterward. One that's refused, or adds and removes nothing, leaves the history alone.
+- All that's done in a group is one step, which counts from its first change, unless a cut in it can't be undone. Only the outermost group matters, one with no change isn't a step, and closing with none open does nothing.
 - Asking to undo or redo, or setting the limit, first closes all open groups, even if there's no step to take or the limit is the same.
 - Undo and redo return how many items moved, and add that to the total. With no step to take, they return none, and leave the items and the gap alone.
 - A batch is undone as one batch, which puts what each edit removed in place of what it added, and is redone as the batch that it was. Both leave out edits that added and removed nothing, and are swept like any batch, from where the gap is now. A single edit is a batch of one.
 - A group's edits and batches are undone one after another, newest first, and redone oldest first. Passing an item into or out of the history isn't a move.
 - In a buffer from `new` or `new_plain`, a cut is a step as its delete would be. The history keeps copies of the items as they were when cut, and undoing it doesn't take back the caller's.
-- In a buffer from `new_by`, whatever its item type, a cut that removes an item forgets all undo and redo steps. The limit stays, and so do open groups, whose next change begins a new step.
+- In a buffer from `new_by`, whatever its item type, a cut that removes an item forgets all undo and redo steps. The limit stays, and so do open groups.
+- If a group is open at such a cut, no part of it is a step. Until the outermost group is closed, edits and batches count their moves as usual, make no step, and have dropped what they remove by the time they return. The first change after the group is a step again, as is a paste after a cut that's in no group.
 - A cut that's refused or empty leaves the history alone, in any buffer.
 - Apart from a cut's, the history holds the removed items themselves. They're dropped, in no set order, by the end of the call that forgets their step, or with the buffer, or by `into_list`.
 - A change in place isn't a step, and stays with its item through undo and redo.

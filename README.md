@@ -31,7 +31,7 @@ Console.print("[{cut.items.utf8_lossy()}] {cut.moved}")  // [hello ] 5
 line.insert_all(5, cut.items)
 Console.print("[{line.list().utf8_lossy()}]")  // [worldhello ]
 ```
-A cut can be undone in a buffer from `new` or `new_plain`. **In one from `new_by`, it forgets the whole history.** See History, below.
+A cut can be undone in a buffer from `new` or `new_plain`. **In one from `new_by`, it forgets the whole history, and no part of its group can be undone.** See History, below.
 
 ## Undo and redo
 ```stet
@@ -84,6 +84,8 @@ The history holds the removed items themselves, so it works for those that can't
 
 A cut's items go to you, so the history keeps copies of them, and the cut is a step just as a delete is. Undoing it doesn't take yours back. A buffer from `new_by` can't make copies, whatever its item type, and no earlier list could be given back without those items. So there a cut that removes an item forgets every undo and redo step. The limit and any open groups stay.
 
+Undo and redo never take just part of a group. So if a group is open at such a cut, no part of it is a step, and a grouped cut and paste leaves nothing to undo. Until the outermost group is closed, edits and batches work as usual, but make no step, and drop what they remove before they return. The first change after the group is a step again, and so is a paste after a cut that's in no group.
+
 **Cores.** A buffer from `new` or `new_plain` shares a move of 131,072 items or more among the cores, if its gap is at least that large. So a program that uses one links Stet's runtime for threads, which is about 1 MB. A buffer from `new_by` only uses the caller's thread.
 
 ## What's proved
@@ -107,7 +109,8 @@ A cut's items go to you, so the history keeps copies of them, and the cut is a s
 - They return none exactly when there's no step to take, and then leave the items and the gap alone.
 - Steps are made, grouped and forgotten exactly as History, above, says. timelines.stet has the rules in full.
 - In a buffer from `new` or `new_plain`, a cut is the same step as a delete.
-- In a buffer from `new_by`, a cut that removes an item leaves no step to undo or redo. If it's in a group, only the rest of that group is a step. **So undoing a grouped cut and paste removes the pasted items, and doesn't put them back where they were.**
+- In a buffer from `new_by`, a cut that removes an item leaves no step to undo or redo. If it's in a group, no part of that group is a step.
+- Whatever edits, cuts, batches and inner groups a group holds, if it changes the list, an undo just after it gives the list from before it, and a redo the one from after it. The only other outcome is in a buffer from `new_by`, where the undo may find no step, and then neither changes the list.
 
 **Panics and hangs**
 - On a buffer of Ints, no call hangs or panics, whatever positions you pass (proved.stet). For `undo`, `redo` and `open_group`, the proof only rules out hanging. It assumes that memory doesn't run out, that `moved()` is at most 9 × 10^18, that a batch adds at most 2^48 items, and that `make_blank` just returns a constant.
@@ -133,7 +136,7 @@ A claim of your own can rely on these proofs, with any constructor. If your proj
 - That a history's time and memory don't depend on the list's length or on the limit. test/long_history.stet takes a million steps on ten million items.
 - That a single edit's count matches the items whose slots changed, and that resizes are rare.
 - Which pair an `Overlap` names, if there are several.
-- That a deleted or replaced item has been dropped when its edit or batch returns, if the limit is 0.
+- That a deleted or replaced item has been dropped when its edit or batch returns, if the limit is 0 or a cut has left its group with no step.
 - That the array takes the memory of just its slots, even if it was made from a list with room to spare.
 - That moves on real threads give the same answers. test/sessions.sh plays long sessions, and test/shared_moves.stet puts moves, gaps and resizes on each side of 131,072.
 

@@ -245,7 +245,8 @@ pub inline fn GapBuffer.replace(
 // Like `delete`, and hands over the items that were in the range.
 //
 // A history keeps copies of them, to undo the cut. A buffer from `new_by` can't make copies, so
-// there a cut that removes an item forgets every undo and redo step.
+// there a cut that removes an item forgets every undo and redo step, and if a group is open, no
+// part of that group is a step.
 pub fn GapBuffer.cut(edit self, start: Int, end: Int) -> Cut<T> fails OutOfRange {
   claim succeeds == (0 <= start <= end <= old @size())
   claim if fails range { range == OutOfRange { start, end, size: old @size() } }
@@ -376,6 +377,8 @@ pub fn GapBuffer.set_history_limit(edit self, limit: Int) {
 
 // Makes one step of all the edits and batches until the group is closed. Groups nest, and only the
 // outermost matters. `undo`, `redo` and `set_history_limit` first close all that are open.
+//
+// A group with a cut that can't be undone makes no step at all.
 pub fn GapBuffer.open_group(edit self) {
   claim identical(@timeline(), (old self).timeline().after_open_group())
   claim @shape() == (old self).shape()

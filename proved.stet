@@ -172,10 +172,10 @@ pub fn group_undo_and_redo(
     // The group has a step that leads back to its start, or hasn't begun one, or never will.
     invariant if buffer.timeline().has_open_step {
       buffer.timeline().past.last() is some(list) and list == before
-    } else if buffer.timeline().after_edit([], true).has_open_step {
-      not has_differed
+    } else if buffer.timeline().is_group_unrecorded {
+      not buffer.can_copy()
     } else {
-      buffer.undo_count() == 0 and buffer.redo_count() == 0 and not buffer.can_copy()
+      not has_differed
     }
 
     match take call {

@@ -10,17 +10,27 @@ pub spec data Timeline<T: Owned> {
   future: List<List<T>>,
   limit: Int,
   open_groups: Int,
-  has_open_step: Bool,  // The open groups have made a change.
+  has_open_step: Bool,        // The open groups have begun a step.
+  is_group_unrecorded: Bool,  // They've made a cut that can't be undone.
 }
 
 // With a limit of 0, there's only the present.
 pub spec fn without_history<T: Owned>(present: [T]) -> Timeline<T> {
-  Timeline { past: [], present, future: [], limit: 0, open_groups: 0, has_open_step: false }
+  Timeline {
+    past: [],
+    present,
+    future: [],
+    limit: 0,
+    open_groups: 0,
+    has_open_step: false,
+    is_group_unrecorded: false,
+  }
 }
 
 // An edit or a batch has left this list. It's only a step if it added or removed an item.
 pub spec fn Timeline.after_edit(self, present: [T], is_change: Bool) -> Timeline<T> {
   if not is_change { return self }
+  if @is_group_unrecorded { return Timeline { ..self, present } }
   Timeline {
     ..self,
     past: if @has_open_step { @past } else { nearest(@past + [@present], @limit) },
@@ -30,10 +40,18 @@ pub spec fn Timeline.after_edit(self, present: [T], is_change: Bool) -> Timeline
   }
 }
 
-// A cut is like a delete, but no step survives one that takes items which can't be copied.
+// A cut is like a delete, but no step survives one that takes items which can't be copied. If
+// that's in a group, no part of the group is a step.
 pub spec fn Timeline.after_cut(self, present: [T], is_change: Bool, can_copy: Bool) -> Timeline<T> {
   if can_copy or not is_change { return @after_edit(present, is_change) }
-  Timeline { ..self, past: [], present, future: [], has_open_step: false }
+  Timeline {
+    ..self,
+    past: [],
+    present,
+    future: [],
+    has_open_step: false,
+    is_group_unrecorded: @open_groups > 0,
+  }
 }
 
 pub spec fn Timeline.after_undo(self) -> Timeline<T> {
@@ -66,7 +84,7 @@ pub spec fn Timeline.after_close_group(self) -> Timeline<T> {
 }
 
 spec fn Timeline.with_groups_closed(self) -> Timeline<T> {
-  Timeline { ..self, open_groups: 0, has_open_step: false }
+  Timeline { ..self, open_groups: 0, has_open_step: false, is_group_unrecorded: false }
 }
 
 // The `count` lists that are nearest the present, or all of them if there are fewer.

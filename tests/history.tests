@@ -152,7 +152,7 @@ test "a cut from a buffer that can copy is a step, whose undo leaves the caller'
   expect shown(buffer) == "worldCello |"
 }
 
-test "a cut from a buffer that can't copy forgets every step, and keeps the limit and the groups" {
+test "a cut from a buffer that can't copy forgets every step, and its group's, but not the limit" {
   var buffer = GapBuffer<u8>.new_by("ab", blank)
   buffer.set_history_limit(2)
   type_at_end(edit buffer, "cde")
@@ -162,11 +162,70 @@ test "a cut from a buffer that can't copy forgets every step, and keeps the limi
   _ = buffer.cut(0, 2)
   expect counts(buffer) == (0, 0)
   type_at_end(edit buffer, "xy")
-  expect counts(buffer) == (1, 0)
-  expect buffer.undo() == 0 and shown(buffer) == "cd|"
-  expect buffer.undo() is none
+  expect counts(buffer) == (0, 0)
+  expect buffer.undo() is none and shown(buffer) == "cdxy|"
   type_at_end(edit buffer, "xyz")
   expect counts(buffer) == (2, 0)
+}
+
+fn buffer_that_cant_copy(text: Str) -> GapBuffer<u8> {
+  var buffer = GapBuffer<u8>.new_by(copy text.bytes, blank)
+  buffer.set_history_limit(100)
+  buffer
+}
+
+test "after a group that's no step, changes are steps again, whatever closed it" {
+  var buffer = buffer_that_cant_copy("abc")
+  buffer.open_group()
+  _ = buffer.cut(0, 1)
+  match each("undo", "redo", "limit", "close") {
+    "undo" => expect buffer.undo() is none
+    "redo" => expect buffer.redo() is none
+    "limit" => buffer.set_history_limit(100)
+    else => buffer.close_group()
+  }
+
+  buffer.insert(0, 'x')
+  buffer.insert(1, 'y')
+  expect shown(buffer) == "xy|bc" and counts(buffer) == (2, 0)
+}
+
+test "a group with only an empty cut and a refused one is still a step" {
+  var buffer = buffer_of("abc", limit: 100)
+  buffer.open_group()
+  buffer.insert(3, 'd')
+  _ = buffer.cut(1, 1)
+  expect buffer.cut(2, 9) fails OutOfRange { .. }
+  buffer.insert(4, 'e')
+  buffer.close_group()
+  expect shown(buffer) == "abcde|" and counts(buffer) == (1, 0)
+  expect buffer.undo() == 0 and shown(buffer) == "abc|"
+}
+
+test "a paste after a cut that's in no group is a step" {
+  var buffer = buffer_that_cant_copy("abc")
+  cut = buffer.cut(0, 2)
+  buffer.open_group()
+  buffer.insert_all(1, cut.items)
+  buffer.close_group()
+  expect shown(buffer) == "cab|" and counts(buffer) == (1, 0)
+  expect buffer.undo() == 0 and shown(buffer) == "c|"
+}
+
+test "a move in a group is undone whole, in a buffer that can copy" {
+  var buffer = if each(true, false) {
+    GapBuffer<u8>.new("abc", blank())
+  } else {
+    GapBuffer<u8>.new_plain("abc", blank())
+  }
+
+  buffer.set_history_limit(100)
+  buffer.open_group()
+  cut = buffer.cut(0, 2)
+  buffer.insert_all(1, cut.items)
+  buffer.close_group()
+  expect shown(buffer) == "cab|" and counts(buffer) == (1, 0)
+  expect buffer.undo() == 1 and shown(buffer) == "ab|c"
 }
 
 test "a copy of a buffer has a history of its own" {

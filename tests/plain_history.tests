@@ -14,6 +14,7 @@ pub data PlainHistory<T> {
   done: Int = 0,
   open_groups: Int = 0,
   has_group_changed: Bool = false,
+  has_group_lost_items: Bool = false,  // A cut in the group took items that can't be copied.
 }
 
 pub data Step { before: List<Int>, after: List<Int>, batches: List<Batch> }
@@ -45,7 +46,7 @@ pub fn PlainHistory.apply<T: Owned + Copy>(edit self, changes: [Change<T>]) -> S
   before = copy @ids.items
   sweep = @ids.apply(batch)
   batch.retain(change => change.start < change.end or not change.items.is_empty())
-  if batch.is_empty() or @limit == 0 { return sweep }
+  if batch.is_empty() or @limit == 0 or @has_group_lost_items { return sweep }
 
   if not @has_group_changed {
     @steps.truncate(@done)
@@ -61,7 +62,8 @@ pub fn PlainHistory.apply<T: Owned + Copy>(edit self, changes: [Change<T>]) -> S
   sweep
 }
 
-// A cut is a delete, but no step survives one that takes items which can't be copied.
+// A cut is a delete, but no step survives one that takes items which can't be copied. If a
+// group is open, no part of it is a step.
 pub fn PlainHistory.cut<T: Owned + Copy>(
   edit self,
   start: Int,
@@ -70,7 +72,11 @@ pub fn PlainHistory.cut<T: Owned + Copy>(
 ) -> Cut<T> {
   before = @items()
   moved = @apply([Change { start, end, items: [] }]).moved
-  if start < end and not can_copy { (@steps, @done, @has_group_changed) = ([], 0, false) }
+  if start < end and not can_copy {
+    (@steps, @done) = ([], 0)
+    @has_group_lost_items = @open_groups > 0
+  }
+
   Cut { items: before[start..end], moved }
 }
 
@@ -104,7 +110,7 @@ pub fn PlainHistory.open_group(edit self) { @open_groups += 1 }
 pub fn PlainHistory.close_group(edit self) {
   if @open_groups == 0 { return }
   @open_groups -= 1
-  if @open_groups == 0 { @has_group_changed = false }
+  if @open_groups == 0 { (@has_group_changed, @has_group_lost_items) = (false, false) }
 }
 
 fn PlainHistory.close_groups(edit self) {

@@ -160,7 +160,7 @@ test "an item is dropped just once, as soon as no undo or redo could bring it ba
   var rng = random.new(seed), plain = PlainHistory.new(List.filled_by(12, i => i))
   var voices = GapBuffer.new_by(List.filled_by(12, voice), silence)
   for round in 0..30 {
-    match if round == 0 { 0 } else { rng.below(13) } {
+    match if round == 0 { 0 } else { rng.below(14) } {
       0 => {
         limit = rng.below(6)
         voices.set_history_limit(limit)
@@ -173,6 +173,10 @@ test "an item is dropped just once, as soon as no undo or redo could bring it ba
       2..=4 => expect voices.undo() == plain.undo()
       5 => expect voices.redo() == plain.redo()
       6 => cut_some(edit voices, edit plain, edit rng)
+      7 => {
+        voices.close_group()
+        plain.close_group()
+      }
       else => replace_some(edit voices, edit plain, edit rng)
     }
 
