@@ -1,0 +1,27 @@
+#!/bin/sh
+# Every public type of gap_buffer.stet, including any that's added later, has to be one that an
+# importer can take from another language and give back to it. The buffer itself is the
+# exception, since its fields are private, so an importer has to wrap it.
+set -eu
+package=$(pwd)
+work=$(mktemp -d)
+trap 'rm -rf "$work"' EXIT
+
+types=$(sed -nE 's/^pub (type|data) ([A-Za-z]+)(<T)?.*/\2\3/p' gap_buffer.stet |
+  sed '/^GapBuffer</d; s/<T/<u8>/')
+test -n "$types"
+
+cd "$work"
+stet new relay package empty
+cd relay
+stet add "$package" local/gap_buffer
+{
+  echo "import local/gap_buffer"
+  count=0
+  for type in $types; do
+    count=$((count + 1))
+    echo "export fn pass_$count(take value: gap_buffer.$type) -> gap_buffer.$type { value }"
+  done
+} > relay.stet
+
+stet check relay.stet --lib python,rust,go
