@@ -86,6 +86,8 @@ A cut's items go to you, so the history keeps copies of them, and the cut is a s
 
 Undo and redo never take just part of a group. So if a group is open at such a cut, no part of it is a step, and a grouped cut and paste leaves nothing to undo. Until the outermost group is closed, edits and batches work as usual, but make no step, and drop what they remove before they return. The first change after the group is a step again, and so is a paste after a cut that's in no group.
 
+**Other languages.** A library that wraps a buffer can pass `OutOfRange`, `Overlap`, `Sweep`, `Direction`, `Edit` and `Cut` to and from its own callers, including those in Python, Rust and Go. Keep the buffer itself in a private field of your own type. test/importer_hosts.sh has an example.
+
 **Cores.** A buffer from `new` or `new_plain` shares a move of 131,072 items or more among the cores, if its gap is at least that large. So a program that uses one links Stet's runtime for threads, which is about 1 MB. A buffer from `new_by` only uses the caller's thread.
 
 ## What's proved

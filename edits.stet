@@ -1,4 +1,9 @@
 // What a batch asks for, and whether that's allowed.
+//
+// This is only a pub module so that importers can pass its types on to Python, Rust and Go, which
+// takes more than their aliases in gap_buffer.stet. Its inner workings have to be `internal`.
+
+pub module
 
 part proofs/edits
 
@@ -25,12 +30,12 @@ Overlap is Shown {
   fn text(self) -> Text { "edits {@first} and {@second} of the batch overlap" }
 }
 
-pub fn check_range(start: Int, end: Int, size: Size) fails OutOfRange {
+internal fn check_range(start: Int, end: Int, size: Size) fails OutOfRange {
   if not (0 <= start <= end <= size) { fail OutOfRange { start, end, size } }
 }
 
 // Checks a batch for a list of `size` items, and lists its edits from left to right.
-pub fn sort_edits<T: Owned>(edit edits: List<Edit<T>>, size: Size) fails OutOfRange | Overlap {
+internal fn sort_edits<T: Owned>(edit edits: List<Edit<T>>, size: Size) fails OutOfRange | Overlap {
   claim succeeds == is_allowed(old edits, size)
   claim added_by(edits) <= added_by(old edits)
   claim if order_of(old edits, size) fails refusal { fails refusal }
@@ -75,7 +80,8 @@ fn is_listed_backward<T: Owned>(edits: [Edit<T>], size: Size) -> Bool {
 }
 
 // Checks a batch for a list of `size` items, and returns its edits' indexes from left to right.
-pub fn order_of<T: Owned>(edits: [Edit<T>], size: Size) -> List<Int> fails OutOfRange | Overlap {
+internal fn order_of<T: Owned>(edits: [Edit<T>], size: Size) -> List<Int>
+    fails OutOfRange | Overlap {
   claim succeeds == is_allowed(edits, size)
   claim if fails OutOfRange(range) { range.is_first_in(edits, size) }
   claim if fails Overlap(pair) { pair.is_found_in(edits, size) }
@@ -154,19 +160,21 @@ internal spec fn Edit.items(self) -> [T] {
   }
 }
 
-pub spec fn added_by<T: Owned>(edits: [Edit<T>]) -> Int { edits.sum(change => change.items().size) }
+internal spec fn added_by<T: Owned>(edits: [Edit<T>]) -> Int {
+  edits.sum(change => change.items().size)
+}
 
 internal spec fn Edit.is_change(self) -> Bool { @range().0 < @range().1 or @items().size > 0 }
 
 // Some edit adds or removes an item.
-pub spec fn has_change<T: Owned>(edits: [Edit<T>]) -> Bool {
+internal spec fn has_change<T: Owned>(edits: [Edit<T>]) -> Bool {
   any change in edits { change.is_change() }
 }
 
 spec fn Edit.is_within(self, size: Int) -> Bool { 0 <= @range().0 <= @range().1 <= size }
 
 // Every edit is in range, and no two overlap.
-pub spec fn is_allowed<T: Owned>(edits: [Edit<T>], size: Int) -> Bool {
+internal spec fn is_allowed<T: Owned>(edits: [Edit<T>], size: Int) -> Bool {
   (every change in edits { change.is_within(size) }) and every j in 0..edits.size {
     every i in 0..j { not overlap(edits[i].range(), edits[j].range()) }
   }
@@ -191,7 +199,7 @@ pub spec fn Overlap.is_found_in<T: Owned>(self, edits: [Edit<T>], size: Int) -> 
 }
 
 // Each edit is named once, and inserts at one position are in the batch's order.
-pub spec fn is_order_of<T: Owned>(order: [Int], edits: [Edit<T>]) -> Bool {
+internal spec fn is_order_of<T: Owned>(order: [Int], edits: [Edit<T>]) -> Bool {
   order.size == edits.size
     and (every index in order { 0 <= index < edits.size })
     and every j in 0..order.size {
@@ -203,12 +211,12 @@ pub spec fn is_order_of<T: Owned>(order: [Int], edits: [Edit<T>]) -> Bool {
 }
 
 // The edits with these indexes.
-pub spec fn listed_by<T: Owned>(order: [Int], edits: [Edit<T>]) -> [Edit<T>] {
+internal spec fn listed_by<T: Owned>(order: [Int], edits: [Edit<T>]) -> [Edit<T>] {
   order.map(index => edits.get(index) else :delete(0, 0))
 }
 
 // The edits are listed from left to right without overlapping, within a list of `size` items.
-pub spec fn is_in_order<T: Owned>(edits: [Edit<T>], size: Int) -> Bool {
+internal spec fn is_in_order<T: Owned>(edits: [Edit<T>], size: Int) -> Bool {
   every j in 0..edits.size {
     0 <= edits[j].range().0 <= edits[j].range().1 <= size
       and every i in 0..j { edits[i].range().1 <= edits[j].range().0 }
@@ -226,7 +234,7 @@ spec fn is_backward<T: Owned>(edits: [Edit<T>], size: Int) -> Bool {
 
 // What a batch means once it's in order: its edits are made one at a time on a plain list, from
 // last to first.
-pub spec fn last_to_first<T: Owned>(items: [T], edits: [Edit<T>]) -> [T] {
+internal spec fn last_to_first<T: Owned>(items: [T], edits: [Edit<T>]) -> [T] {
   decreases edits.size
 
   last = edits.last() else return items

@@ -1,4 +1,8 @@
 // Works out what a sweep would move in each direction, without touching an item.
+//
+// Like edits.stet, this is only a pub module so that importers can pass on a type, Direction.
+
+pub module
 
 part proofs/planning
 
@@ -11,11 +15,11 @@ import ./sizing
 pub type Direction = forward | backward
 
 // The buffer's shape before the sweep.
-pub data Layout { size: Size, gap_position: Size, gap_size: Size }
+internal data Layout { size: Size, gap_position: Size, gap_size: Size }
 
 // What a plan needs to know of a batch. Going from left to right, the list grows by between
 // `lowest` and `highest` items, and ends up `growth` items longer.
-pub data Survey {
+internal data Survey {
   first: (Int, Int),
   last: (Int, Int),
   kept_between: Int,
@@ -25,10 +29,10 @@ pub data Survey {
 }
 
 // A sweep needs a gap that can take `peak_growth` more items, and moves `cost` items in all.
-pub data Plan { direction: Direction, peak_growth: Int, cost: Int }
+internal data Plan { direction: Direction, peak_growth: Int, cost: Int }
 
 // Checks a batch for a list of `size` items, lists its edits from left to right, and measures it.
-pub fn sort_and_survey<T: Owned>(edit edits: List<Edit<T>>, size: Size) -> Survey
+internal fn sort_and_survey<T: Owned>(edit edits: List<Edit<T>>, size: Size) -> Survey
     fails OutOfRange | Overlap {
   require not edits.is_empty()
   claim succeeds == is_allowed(old edits, size)
@@ -49,7 +53,7 @@ pub fn sort_and_survey<T: Owned>(edit edits: List<Edit<T>>, size: Size) -> Surve
 
 // Checks and measures a batch in one pass. Returns none unless its edits are listed from left to
 // right, are within `size` items, and don't overlap.
-pub fn survey_of<T: Owned>(edits: [Edit<T>], size: Size) -> Survey? {
+internal fn survey_of<T: Owned>(edits: [Edit<T>], size: Size) -> Survey? {
   require not edits.is_empty()
   claim (result is not none) == is_in_order(edits, size)
   claim if result is some(survey) {
@@ -90,7 +94,7 @@ pub fn survey_of<T: Owned>(edits: [Edit<T>], size: Size) -> Survey? {
 
 // A tie goes forward. This and its helpers are inline so that their sums can be proved to fit, from
 // what the caller knows of the survey.
-pub inline fn cheaper_plan(layout: Layout, survey: Survey) -> Plan {
+internal inline fn cheaper_plan(layout: Layout, survey: Survey) -> Plan {
   forward = plan_for(:forward, layout, survey)
   backward = plan_for(:backward, layout, survey)
   if backward.cost < forward.cost { backward } else { forward }
@@ -98,7 +102,7 @@ pub inline fn cheaper_plan(layout: Layout, survey: Survey) -> Plan {
 
 // Resizes are part of the cost, since they can depend on the direction. A sweep that deletes before
 // it inserts may fit in a gap that the opposite sweep would outgrow.
-pub inline fn plan_for(direction: Direction, layout: Layout, survey: Survey) -> Plan {
+internal inline fn plan_for(direction: Direction, layout: Layout, survey: Survey) -> Plan {
   // At each point, a backward sweep has made just the edits that a forward one hasn't.
   (start, peak_growth) = match direction {
     :forward => (survey.first, survey.highest)
@@ -125,7 +129,7 @@ inline fn resize_cost(layout: Layout, peak_growth: Int, growth: Int) -> Int {
 
 // The claims are written in terms of these definitions, which are never compiled.
 
-pub spec fn Survey.describes<T: Owned>(self, edits: [Edit<T>]) -> Bool {
+internal spec fn Survey.describes<T: Owned>(self, edits: [Edit<T>]) -> Bool {
   not edits.is_empty()
     and @first == edits[0].range()
     and @last == edits[edits.size - 1].range()
@@ -136,7 +140,7 @@ pub spec fn Survey.describes<T: Owned>(self, edits: [Edit<T>]) -> Bool {
 }
 
 // These limits are why a plan's sums can't overflow.
-pub spec fn Survey.is_within(self, size: Int, added: Int) -> Bool {
+internal spec fn Survey.is_within(self, size: Int, added: Int) -> Bool {
   0 <= @first.0 <= @first.1 <= size
     and 0 <= @last.0 <= @last.1 <= size
     and 0 <= @kept_between <= size

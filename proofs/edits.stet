@@ -24,7 +24,7 @@ proof fn sorting_keeps_changes<T: Owned>(order: [Int], edits: [Edit<T>]) {
   pigeonhole_in_range(order, index => index, 0, edits.size)
 }
 
-pub proof fn no_change_keeps_items<T: Owned>(items: [T], edits: [Edit<T>]) {
+internal proof fn no_change_keeps_items<T: Owned>(items: [T], edits: [Edit<T>]) {
   decreases edits.size
   claim has_change(edits) or identical(last_to_first(items, edits), items)
 

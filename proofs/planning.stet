@@ -14,7 +14,7 @@ proof fn backward_peak_by_last<T: Owned>(edits: [Edit<T>]) {
   if last > 0 { backward_peak_by_last(edits[1..]) }
 }
 
-pub proof fn plan_counts_every_move<T: Owned>(
+internal proof fn plan_counts_every_move<T: Owned>(
   direction: Direction,
   layout: Layout,
   survey: Survey,

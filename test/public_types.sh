@@ -11,6 +11,20 @@ types=$(sed -nE 's/^pub (type|data) ([A-Za-z]+)(<T)?.*/\2\3/p' gap_buffer.stet |
   sed '/^GapBuffer</d; s/<T/<u8>/')
 test -n "$types"
 
+# The other pub modules show those types and what check's claims say of them, and no inner workings.
+grep -l '^pub module' *.stet | grep -v '^gap_buffer.stet$' | while read -r module; do
+  sed -nE 's/^pub ([a-z]+ )+([A-Za-z_.]+).*/\2/p' "$module" "proofs/$module"
+done > "$work/names"
+
+diff - "$work/names" <<NAMES
+Edit
+OutOfRange
+Overlap
+OutOfRange.is_first_in
+Overlap.is_found_in
+Direction
+NAMES
+
 cd "$work"
 stet new relay package empty
 cd relay
