@@ -23,7 +23,7 @@ None.
 - "Last to first" is by position. A batch may list its edits in any order, and every position refers to the list as it was before the batch.
 - Edits that only touch don't overlap. Two edits overlap if they remove the same item, or if one inserts strictly inside what the other removes.
 - The caller supplies the blank that fills an empty slot, or a function that makes one. Plain items needn't be wiped from the gap.
-- A refused edit or batch drops its new items.
+- A refused edit or batch drops its new items, even if they came from a cut.
 - If both directions cost the same, the sweep goes forward.
 - A batch leaves the gap after the new items of the edit that its sweep ends at, which is the leftmost for a backward sweep.
 - An empty batch changes nothing. An edit that adds and removes nothing still brings the gap to its position, and still overlaps a range that it's strictly inside.
@@ -48,6 +48,6 @@ None.
 - If a group is open at such a cut, no part of it is a step. Until the outermost group is closed, edits and batches count their moves as usual, make no step, and have dropped what they remove by the time they return. The first change after the group is a step again, as is a paste after a cut that's in no group.
 - A cut that's refused or empty leaves the history alone, in any buffer.
 - Apart from a cut's, the history holds the removed items themselves. They're dropped, in no set order, by the end of the call that forgets their step, or with the buffer, or by `into_list`.
-- A change in place isn't a step, and stays with its item through undo and redo.
+- A change in place isn't a step, and stays with its item through undo and redo. Pasted items count as new ones, so undoing a cut leaves out later changes to them.
 - The history's time and memory are in proportion to the edits and items that it records, and never to the list's length or the limit. A limit of 0 costs nothing.
 - A copy of a buffer has its own copy of the history.

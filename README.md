@@ -31,6 +31,8 @@ Console.print("[{cut.items.utf8_lossy()}] {cut.moved}")  // [hello ] 5
 line.insert_all(5, cut.items)
 Console.print("[{line.list().utf8_lossy()}]")  // [worldhello ]
 ```
+**A refused paste drops its items, even if they came from a cut.** Its position refers to the list as it is after the cut, so check that it's from 0 to `size()` before you paste.
+
 A cut can be undone in a buffer from `new` or `new_plain`. **In one from `new_by`, it forgets the whole history, and no part of its group can be undone.** See History, below.
 
 ## Undo and redo
@@ -80,7 +82,9 @@ A bad range fails with `OutOfRange`. A refused edit or batch drops the new items
 
 **History.** Each edit or batch that adds or removes an item is a step, and forgets all redo steps. When there are too many, the oldest undo steps are forgotten first, and then the farthest redo steps. Groups nest, and only the outermost matters. `undo`, `redo` and `set_history_limit` first close all that are open. Each batch is undone and redone as a batch, from wherever the gap is, and a single edit is a batch of one.
 
-The history holds the removed items themselves, so it works for those that can't be copied. They're dropped when their step is forgotten, or with the buffer. A change in place isn't a step, and stays with its item. The limit counts steps and not bytes, so a group keeps growing for as long as it's left open.
+The history holds the removed items themselves, so it works for those that can't be copied. They're dropped when their step is forgotten, or with the buffer. The limit counts steps and not bytes, so a group keeps growing for as long as it's left open.
+
+A change in place isn't a step, and stays with its item, but not across a cut and a paste. **Undoing a cut brings its items back as they were when cut, without later changes to the pasted ones,** since a buffer can't know that those are the items that it handed over. If you move the first of 60, 62, 64 to the end in one group, and add 12 to each in place, undo gives 60, 74, 76.
 
 A cut's items go to you, so the history keeps copies of them, and the cut is a step just as a delete is. Undoing it doesn't take yours back. A buffer from `new_by` can't make copies, whatever its item type, and no earlier list could be given back without those items. So there a cut that removes an item forgets every undo and redo step. The limit and any open groups stay.
 
@@ -132,7 +136,7 @@ A claim of your own can rely on these proofs, with any constructor. If your proj
 **Only tested:**
 - That no call panics with other item types, and that `undo`, `redo` and `open_group` don't with any.
 - That the batches in the history are the very ones that were made, and their reverses, and not just others that give the same lists. That decides what an undo or a redo moves.
-- That a change in place stays with its item through undo and redo.
+- That a change in place stays with its item through undo and redo, and that undoing a cut leaves out later changes to the pasted items.
 - That a cut runs no cleanup on its items, and that its extra time and memory don't depend on the list's length. test/long_cuts.stet makes a million cuts in ten million items.
 - That an item in the history is dropped once, by the call that forgets its step.
 - That a history's time and memory don't depend on the list's length or on the limit. test/long_history.stet takes a million steps on ten million items.

@@ -228,6 +228,27 @@ test "a move in a group is undone whole, in a buffer that can copy" {
   expect buffer.undo() == 1 and shown(buffer) == "ab|c"
 }
 
+test "undoing a move brings its items back as they were when cut" {
+  var notes = if each(true, false) {
+    GapBuffer<Int>.new([60, 62, 64], 0)
+  } else {
+    GapBuffer<Int>.new_plain([60, 62, 64], 0)
+  }
+
+  notes.set_history_limit(100)
+  notes.open_group()
+  cut = notes.cut(0, 1)
+  notes.insert_all(2, cut.items)
+  notes.close_group()
+  for at in 0..3 {
+    if edit notes.get(at) is some(note) { note += 12 }
+  }
+
+  expect notes.list() == [74, 76, 72]
+  expect notes.undo() is not none and notes.list() == [60, 74, 76]
+  expect notes.redo() is not none and notes.list() == [74, 76, 72]
+}
+
 test "a copy of a buffer has a history of its own" {
   var buffer = buffer_of("abc")
   buffer.delete(0, 2)

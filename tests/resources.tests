@@ -1,6 +1,6 @@
 // What a buffer holds on to: its array, and items that release something when they're dropped.
 
-import gap_buffer { Edit, GapBuffer }
+import gap_buffer { Edit, GapBuffer, OutOfRange }
 import io
 import random
 import sim
@@ -99,6 +99,14 @@ test "after a cut, edits drop what they remove at once, until the outermost grou
   expect voices.undo() is none and released() == [q, r]
   drop(voices)
   expect released() == [p, q, r, s]
+}
+
+test "a refused paste drops the cut's items" {
+  var voices = GapBuffer.new_by([voice(1), voice(2), voice(3)], silence)
+  voices.set_history_limit(each(0, 100))
+  cut = voices.cut(0, 2)
+  expect voices.insert_all(3, cut.items) fails OutOfRange { start: 3, end: 3, size: 1 }
+  expect notes_of(voices) == [3] and released() == [1, 2]
 }
 
 fn no_file() -> io.Reader? { none }
