@@ -33,7 +33,7 @@ Console.print("[{line.list().utf8_lossy()}]")  // [worldhello ]
 ```
 **A refused paste drops its items, even if they came from a cut.** Its position refers to the list as it is after the cut, so check that it's from 0 to `size()` before you paste.
 
-A cut can be undone in a buffer from `new` or `new_plain`. **In one from `new_by`, it forgets the whole history, and no part of its group can be undone.** See History, below.
+A cut can be undone in a buffer from `new` or `new_plain`. **In one from `new_by`, it forgets the whole history, and no part of its group can be undone.** History, below, has a way around that for items that can be copied.
 
 ## Undo and redo
 ```stet
@@ -89,6 +89,18 @@ A change in place isn't a step, and stays with its item, but not across a cut an
 A cut's items go to you, so the history keeps copies of them, and the cut is a step just as a delete is. Undoing it doesn't take yours back. A buffer from `new_by` can't make copies, whatever its item type, and no earlier list could be given back without those items. So there a cut that removes an item forgets every undo and redo step. The limit and any open groups stay.
 
 Undo and redo never take just part of a group. So if a group is open at such a cut, no part of it is a step, and a grouped cut and paste leaves nothing to undo. Until the outermost group is closed, edits and batches work as usual, but make no step, and drop what they remove before they return. The first change after the group is a step again, and so is a paste after a cut that's in no group.
+
+Items that can be copied but not compared, such as lines that are each a buffer, also need `new_by`. To move those and keep the history, copy the range and then delete it, in place of a cut:
+```stet
+// lines holds a, b, c
+lines.open_group()
+(before, after) = lines.slices(0, 2)
+copies = before + after
+lines.delete(0, 2)
+lines.insert_all(1, copies)
+lines.close_group()  // c, a, b
+lines.undo()  // a, b, c
+```
 
 **Other languages.** A library that wraps a buffer can pass `OutOfRange`, `Overlap`, `Sweep`, `Direction`, `Edit` and `Cut` to and from its own callers, including those in Python, Rust and Go. Keep the buffer itself in a private field of your own type. test/importer_hosts.sh has an example.
 

@@ -249,6 +249,28 @@ test "undoing a move brings its items back as they were when cut" {
   expect notes.redo() is not none and notes.list() == [74, 76, 72]
 }
 
+fn line_of(text: Str) -> GapBuffer<u8> { GapBuffer<u8>.new_plain(copy text.bytes, blank()) }
+
+fn empty_line() -> GapBuffer<u8> { line_of("") }
+
+fn texts_of(lines: GapBuffer<GapBuffer<u8>>) -> List<Text> {
+  lines.list().map(line => line.list().utf8_lossy())
+}
+
+// This is the example in README.md.
+test "items that can be copied but not compared can be moved by a copy and a delete, and undone" {
+  var lines = GapBuffer.new_by([line_of("a"), line_of("b"), line_of("c")], empty_line)
+  lines.set_history_limit(100)
+  lines.open_group()
+  (before, after) = lines.slices(0, 2)
+  copies = before + after
+  lines.delete(0, 2)
+  lines.insert_all(1, copies)
+  lines.close_group()
+  expect texts_of(lines) == ["c", "a", "b"]
+  expect lines.undo() is not none and texts_of(lines) == ["a", "b", "c"]
+}
+
 test "a copy of a buffer has a history of its own" {
   var buffer = buffer_of("abc")
   buffer.delete(0, 2)
