@@ -106,6 +106,7 @@ pub inline fn Blanks.shift(self, edit slots: [T], gap: Size, from: Size, to: Siz
     :copied(copier) => {
       copier.shift(edit slots, gap, from, to)
 
+      // Copier's claim is only about a shift that returns, as this one has.
       prove shifted(copier.shift, copier.duplicate, old slots, gap, from, to) returns _
 
       // A stored function does the same to the slots as to a copy, which is what Copier's claim
