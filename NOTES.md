@@ -37,7 +37,7 @@ None.
 
 ### History
 - The limit counts undo and redo steps together. It starts at 0, and a negative one means 0. The oldest undo steps are forgotten first, and then the redo steps farthest from the present.
-- Outside a group, an edit or a batch that adds or removes an item is one step, and forgets all redo steps, even if the list looks the same afterward. One that's refused, or adds and removes nothing, leaves the history alone.
+- Outside a group, an edit or a batch that adds or removes an item is one step, even if the list looks the same afterward. Any new step forgets all redo steps. An edit or a batch that's refused, or adds and removes nothing, leaves the history alone.
 - All that's done in a group is one step, which counts from its first change, unless a cut in it can't be undone. Only the outermost group matters, one with no change isn't a step, and closing with none open does nothing.
 - Asking to undo or redo, or setting the limit, first closes all open groups, even if there's no step to take or the limit is the same.
 - Undo and redo return how many items moved, and add that to the total. With no step to take, they return none, and leave the items and the gap alone.

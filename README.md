@@ -128,7 +128,7 @@ lines.undo()  // a, b, c
 - Steps are made, grouped and forgotten exactly as History, above, says. timelines.stet has the rules in full.
 - In a buffer from `new` or `new_plain`, a cut is the same step as a delete.
 - In a buffer from `new_by`, a cut that removes an item leaves no step to undo or redo. If it's in a group, no part of that group is a step.
-- Whatever edits, cuts, batches and inner groups a group holds, if it changes the list, an undo just after it gives the list from before it, and a redo the one from after it. The only other outcome is in a buffer from `new_by`, where the undo may find no step, and then neither changes the list.
+- With a limit above 0, undoing a group that has just changed the list gives the list from before all of it, and a redo the one from after all of it, whatever edits, cuts, batches and inner groups it held. The only other outcome is in a buffer from `new_by`, where the undo may find no step, and then neither call changes the list.
 
 **Panics and hangs**
 - On a buffer of Ints, no call hangs or panics, whatever positions you pass (proved.stet). For `undo`, `redo` and `open_group`, the proof only rules out hanging. It assumes that memory doesn't run out, that `moved()` is at most 9 × 10^18, that a batch adds at most 2^48 items, and that `make_blank` just returns a constant.
