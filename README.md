@@ -76,11 +76,11 @@ A range runs from `start` up to but not including `end`.
 
 A bad range fails with `OutOfRange`. A refused edit or batch drops the new items that it was given, so if they can't be copied, check first. Items have to own their data, so use `Text` and not `Str`.
 
-**Batches.** The edits may be listed in any order, and give the same list as making them from the last position to the first. They may touch. Inserts at one position keep their order, and go before a replacement that starts there. If two edits remove the same item, or one inserts strictly inside what another removes, the batch fails with `Overlap`, which has their indexes.
+**Batches.** Every position refers to the list as it was before the batch. The edits may be listed in any order, and give the same list as making them from the last position to the first. An empty batch changes nothing. Edits may touch. Inserts at one position keep their order, and go before a replacement that starts there. If two edits remove the same item, or one inserts strictly inside what another removes, the batch fails with `Overlap`, which has their indexes.
 
 **Moves.** An item counts as moved each time that the gap passes it, and each time that the array is resized. Putting an item in, removing it or handing it over isn't a move. The array is resized to 1.5 × size + 16 slots, when the gap would close or when that would more than halve it.
 
-**History.** Each edit or batch that adds or removes an item is a step, and forgets all redo steps. When there are too many, the oldest undo steps are forgotten first, and then the farthest redo steps. Groups nest, and only the outermost matters. `undo`, `redo` and `set_history_limit` first close all that are open. Each batch is undone and redone as a batch, from wherever the gap is, and a single edit is a batch of one.
+**History.** Each edit or batch that adds or removes an item is a step, and forgets all redo steps. An edit, a cut or a batch that's refused, or that adds and removes nothing, leaves the history alone. When there are too many, the oldest undo steps are forgotten first, and then the farthest redo steps. Groups nest, and only the outermost matters. `undo`, `redo` and `set_history_limit` first close all that are open. Each batch is undone and redone as a batch, from wherever the gap is, and a single edit is a batch of one.
 
 The history holds the removed items themselves, so it works for those that can't be copied. They're dropped when their step is forgotten, or with the buffer. The limit counts steps and not bytes, so a group keeps growing for as long as it's left open.
 
