@@ -1,6 +1,5 @@
 import ./planning { plan_for }
-
-fn buffer_of(text: Str) -> GapBuffer<u8> { GapBuffer<u8>.new(copy text.bytes, blank: '_') }
+import ./tests/helpers { Constructor, line_of }
 
 test "a new buffer holds its items, with the gap after them" (items: List<Text>) {
   buffer = GapBuffer.new(items, blank: "")
@@ -10,7 +9,7 @@ test "a new buffer holds its items, with the gap after them" (items: List<Text>)
 }
 
 test "get finds only items, and can change one in place" {
-  var buffer = buffer_of("cat")
+  var buffer = line_of(each(Constructor.all), "cat")
   expect buffer.get(each(-1, 3, Int.min_value(), Int.max_value())) is none
   if edit buffer.get(0) is some(letter) { letter = 'b' }
   expect buffer.list() == "bat".bytes and buffer.gap_position() == 3
@@ -18,7 +17,11 @@ test "get finds only items, and can change one in place" {
 
 test "reading a range that's backward or out of bounds is refused" {
   (start, end) = each((-1, 2), (2, 1), (0, 4), (4, 4), (Int.min_value(), Int.max_value()))
-  expect buffer_of("cat").slices(start, end) fails OutOfRange { start, end, size: 3 }
+  expect line_of(each(Constructor.all), "cat").slices(start, end) fails OutOfRange {
+    start,
+    end,
+    size: 3,
+  }
 }
 
 expect "{OutOfRange { start: 2, end: 9, size: 3 }}" == "2..9 isn't a range within 0..3"
@@ -36,7 +39,7 @@ test "it holds items that can't be copied" {
 }
 
 test "an edit moves only the items between it and the gap" {
-  var buffer = buffer_of("hello world")
+  var buffer = line_of(each(Constructor.all), "hello world")
   expect buffer.insert(5, ',') == 6
   expect buffer.insert_all(6, " big") == 0
   expect buffer.replace(0, 1, "J") == 9
@@ -46,43 +49,45 @@ test "an edit moves only the items between it and the gap" {
 }
 
 test "deleting a range that touches the gap moves nothing" {
-  var buffer = buffer_of("abcdef")
+  var buffer = line_of(each(Constructor.all), "abcdef")
   buffer.insert(3, '-')
   (start, end) = each((0, 4), (4, 7), (1, 6))
   expect buffer.delete(start, end) == 0 and buffer.gap_position() == start
 }
 
 test "an edit that's out of range changes nothing" {
-  var buffer = buffer_of("cat")
+  constructor = each(Constructor.all)
+  var buffer = line_of(constructor, "cat")
   (start, end) = each((-1, 2), (2, 1), (0, 4), (Int.min_value(), Int.max_value()))
   expect buffer.replace(start, end, "dog") fails OutOfRange { start, end, size: 3 }
   expect buffer.delete(start, end) fails OutOfRange { start, end, size: 3 }
   expect buffer.insert(4, 's') fails OutOfRange { start: 4, end: 4, size: 3 }
   expect buffer.insert_all(-1, "s") fails OutOfRange { start: -1, end: -1, size: 3 }
-  expect buffer == buffer_of("cat")
+  expect buffer == line_of(constructor, "cat")
 }
 
 test "typing for a long time moves each item only a few times" {
-  var buffer = buffer_of("()")
+  var buffer = line_of(each(Constructor.all), "()")
   for typed in 0..20_000 { buffer.insert(1 + typed, 'x') }
   expect buffer.list() == "({"x".repeat(20_000)})".bytes
   expect buffer.moved() <= 3 * 20_000
 }
 
 test "a resize counts each item once" {
-  var buffer = buffer_of("ab")
+  var buffer = line_of(each(Constructor.all), "ab")
   expect buffer.insert_all(2, "x".repeat(98).into_bytes()) == 2 and buffer.capacity() == 166
   expect buffer.delete(10, 100) == 10 and buffer.capacity() == 31
 }
 
 test "deleting everything gives the memory back, and moves each item only a few times" {
-  var buffer = buffer_of("x".repeat(20_000))
+  var buffer = line_of(each(Constructor.all), "x".repeat(20_000))
   for at in reverse 0..20_000 { buffer.delete(at, at + 1) }
   expect buffer.capacity() <= 32 and buffer.moved() <= 20_000
 }
 
 test "adding and removing the same item resizes at most once, at any size" {
-  var growing = buffer_of(""), shrinking = buffer_of("x".repeat(300))
+  constructor = each(Constructor.all)
+  var growing = line_of(constructor, ""), shrinking = line_of(constructor, "x".repeat(300))
   for size in 0..300 {
     expect resizes_from_wavering(growing) <= 1 and resizes_from_wavering(shrinking) <= 1
     growing.insert(size, 'x')
@@ -114,12 +119,7 @@ fn no_line() -> Text { "" }
 
 test "the gap holds only blanks after any range is removed, wherever the gap was" {
   lines = List.filled_by(20, i => "line {i}")
-  var full = if each(true, false) {
-    GapBuffer.new(lines, "")
-  } else {
-    GapBuffer.new_by(lines, no_line)
-  }
-
+  var full = each(GapBuffer.new(lines, ""), GapBuffer.new_by(lines, no_line))
   full.insert_all(each(0, 1, 10, 19, 20), [])
   for end in 0..=20 {
     for start in 0..=end {

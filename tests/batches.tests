@@ -2,10 +2,11 @@
 
 import gap_buffer { Direction, Edit, GapBuffer, OutOfRange, Overlap, Sweep }
 
-fn buffer_of(text: Str) -> GapBuffer<u8> { GapBuffer<u8>.new(copy text.bytes, blank: '_') }
+import ./helpers { Change, Constructor, line_of }
 
+// The test runs again for each constructor.
 fn after_batch(text: Str, take batch: List<Edit<u8>>) -> Text {
-  var buffer = buffer_of(text)
+  var buffer = line_of(each(Constructor.all), text)
   buffer.apply(batch)
   buffer.into_list().into_text_lossy()
 }
@@ -34,7 +35,7 @@ test "a batch may be listed backward, and its inserts at one position still keep
 test "a sweep asks for no more room than it needs, in either direction" {
   // The gap has 21 slots, and one has to stay empty.
   (gap, extra, capacity) = each((0, 0, 31), (10, 0, 31), (0, 1, 62), (10, 1, 62))
-  var buffer = buffer_of("0123456789")
+  var buffer = line_of(each(Constructor.all), "0123456789")
   buffer.insert_all(gap, [])
   long = "x".repeat(11 + extra).into_bytes()
   buffer.apply([:insert(0, "y".repeat(11).into_bytes()), :delete(4, 6), :insert(10, long)])
@@ -42,7 +43,7 @@ test "a sweep asks for no more room than it needs, in either direction" {
 }
 
 test "an empty batch changes nothing" {
-  var buffer = buffer_of("abc")
+  var buffer = line_of(each(Constructor.all), "abc")
   expect buffer.apply([]) == Sweep { direction: :forward, moved: 0 }
   expect buffer.list() == "abc".bytes and buffer.gap_position() == 3 and buffer.moved() == 0
 }
@@ -68,7 +69,12 @@ test "a batch with a range that's backward or out of bounds is refused" {
 
 test "the first bad range that's listed is named, even after an overlap" {
   batch: List<Edit<u8>> = [:delete(0, 2), :delete(1, 3), :insert(4, "s"), :delete(-1, 0)]
-  expect buffer_of("cat").check(batch) fails OutOfRange { start: 4, end: 4, size: 3 }
+  expect line_of(each(Constructor.all), "cat").check(batch) fails OutOfRange {
+    start: 4,
+    end: 4,
+    size: 3,
+  }
+
   expect after_batch("cat", batch) fails OutOfRange { start: 4, end: 4, size: 3 }
 }
 
@@ -80,30 +86,22 @@ test "the sweep starts from the end that's nearer the gap, and a tie goes forwar
     (10, Direction.backward, 6, 3),
   )
 
-  var buffer = buffer_of("0123456789")
+  var buffer = line_of(each(Constructor.all), "0123456789")
   buffer.insert_all(gap, [])
   expect buffer.apply([:replace(2, 3, "a"), :replace(8, 9, "b")]) == Sweep { direction, moved }
   expect buffer.list() == "01a34567b9".bytes and buffer.gap_position() == parked
 }
 
 test "the sweep starts from the far end if that saves growing the array" {
-  var buffer = buffer_of("x".repeat(100))
+  var buffer = line_of(each(Constructor.all), "x".repeat(100))
   buffer.insert_all(0, [])
   sweep = buffer.apply([:insert(0, "y".repeat(80).into_bytes()), :delete(20, 100)])
   expect sweep == Sweep { direction: :backward, moved: 40 } and buffer.capacity() == 166
 }
 
-// The model's edit, which every kind is a case of.
-data Change { start: Int, end: Int, items: List<Text> }
+fn overlap(a: Change<Text>, b: Change<Text>) -> Bool { a.start < b.end and b.start < a.end }
 
-fn Change.as_edit(self) -> Edit<Text> {
-  if @start == @end { return :insert(@start, @items) }
-  if @items.is_empty() { :delete(@start, @end) } else { :replace(@start, @end, @items) }
-}
-
-fn overlap(a: Change, b: Change) -> Bool { a.start < b.end and b.start < a.end }
-
-fn last_to_first(take items: List<Text>, changes: [Change]) -> List<Text> {
+fn last_to_first(take items: List<Text>, changes: [Change<Text>]) -> List<Text> {
   for change in reverse changes.sorted_by(change => (change.start, change.end)) {
     items.replace_range(change.start, change.end, change.items)
   }
@@ -113,7 +111,7 @@ fn last_to_first(take items: List<Text>, changes: [Change]) -> List<Text> {
 
 // Sweeps a gap over the old positions one item at a time. Returns how many items it passed, and
 // where it ends up in the new list.
-fn walk(buffer: GapBuffer<Text>, changes: [Change], direction: Direction) -> (Int, Int) {
+fn walk(buffer: GapBuffer<Text>, changes: [Change<Text>], direction: Direction) -> (Int, Int) {
   var route = changes.sorted_by(change => (change.start, change.end))
   if direction == :backward { route.reverse() }
   var gap: Int = buffer.gap_position(), passed = 0
@@ -131,13 +129,13 @@ fn walk(buffer: GapBuffer<Text>, changes: [Change], direction: Direction) -> (In
   (passed, if direction == :forward { final.end + growth } else { final.start + final.items.size })
 }
 
-fn fits_either_way(buffer: GapBuffer<Text>, changes: [Change]) -> Bool {
+fn fits_either_way(buffer: GapBuffer<Text>, changes: [Change<Text>]) -> Bool {
   buffer.size() + changes.sum(change => change.items.size) < buffer.capacity()
 }
 
 fn named(prefix: Str, count: Int) -> List<Text> { List.filled_by(count, i => "{prefix}{i}") }
 
-fn check_batch(edit buffer: GapBuffer<Text>, changes: [Change]) {
+fn check_batch(edit buffer: GapBuffer<Text>, changes: [Change<Text>]) {
   before = copy buffer
   batch = changes.map(change => change.as_edit())
   var clashes = List<Overlap>()
@@ -173,7 +171,7 @@ fn check_batch(edit buffer: GapBuffer<Text>, changes: [Change]) {
 }
 
 test "every batch of three edits to a list of three, wherever the gap is" {
-  var changes = List<Change>()
+  var changes = List<Change<Text>>()
   for end in 0..=3 {
     for start in 0..=end {
       for added in [0, 2] {
@@ -200,7 +198,7 @@ data Draft { at: u8, removed: Count, added: Count }
 test "runs of batches agree with a plain list" (size: u8, batches: List<List<Draft>>) {
   var buffer = GapBuffer.new(named("old", size), blank: "")
   for round, drafts in batches {
-    var changes = List<Change>(), apart = List<Change>()
+    var changes = List<Change<Text>>(), apart = List<Change<Text>>()
     for index, draft in drafts {
       start = Int(draft.at) % (buffer.size() + 1)
       end = min(start + draft.removed, buffer.size())

@@ -1,51 +1,34 @@
 // Examples of cuts, and how they compare with deletes.
 
-import gap_buffer { Cut, GapBuffer, OutOfRange }
+import gap_buffer { Cut, OutOfRange }
 import sim
 
-fn zero() -> Int { 0 }
-
-// Each test runs with each constructor.
-fn buffer_of(take items: List<Int>) -> GapBuffer<Int> {
-  match each("new", "new_plain", "new_by") {
-    "new" => GapBuffer.new(items, 0)
-    "new_plain" => GapBuffer.new_plain(items, 0)
-    else => GapBuffer.new_by(items, zero)
-  }
-}
-
-fn letters(text: Str) -> List<Int> { text.bytes.map(letter => Int(letter)) }
-
-// The text, with a bar where the gap is.
-fn shown(buffer: GapBuffer<Int>) -> Text {
-  (before, after) = buffer.slices(0, buffer.size())
-  (before + letters("|") + after).map(letter => u8(letter)).utf8_lossy()
-}
+import ./helpers { Constructor, buffer_of, line_of, shown }
 
 test "a cut's items can be pasted elsewhere" {
-  var buffer = buffer_of(letters("hello world"))
+  var buffer = line_of(each(Constructor.all), "hello world")
   cut = buffer.cut(0, 6)
-  expect cut == Cut { items: letters("hello "), moved: 5 } and shown(buffer) == "|world"
+  expect cut == Cut<u8> { items: "hello ", moved: 5 } and shown(buffer) == "|world"
   expect buffer.insert_all(5, cut.items) == 5 and shown(buffer) == "worldhello |"
   expect buffer.moved() == 10
 }
 
 test "a cut across the gap gives one list, and moves nothing" {
-  var buffer = buffer_of(letters("abcdef"))
-  buffer.insert(3, Int('X'))
+  var buffer = line_of(each(Constructor.all), "abcdef")
+  buffer.insert(3, 'X')
   expect shown(buffer) == "abcX|def"
-  expect buffer.cut(2, 6) == Cut { items: letters("cXde"), moved: 0 } and shown(buffer) == "ab|f"
+  expect buffer.cut(2, 6) == Cut<u8> { items: "cXde", moved: 0 } and shown(buffer) == "ab|f"
 }
 
 test "an empty cut still brings the gap, and a cut of everything leaves an empty buffer" {
-  var buffer = buffer_of(letters("abc"))
+  var buffer = line_of(each(Constructor.all), "abc")
   expect buffer.cut(1, 1) == Cut { items: [], moved: 2 } and shown(buffer) == "a|bc"
-  expect buffer.cut(0, 3) == Cut { items: letters("abc"), moved: 0 } and shown(buffer) == "|"
+  expect buffer.cut(0, 3) == Cut<u8> { items: "abc", moved: 0 } and shown(buffer) == "|"
   expect buffer.capacity() == 20
 }
 
 test "a cut that's out of range changes nothing" {
-  var buffer = buffer_of(letters("abc"))
+  var buffer = line_of(each(Constructor.all), "abc")
   (start, end) = each((2, 9), (2, 1), (-1, 1), (4, 4), (Int.min_value(), Int.max_value()))
   expect buffer.cut(start, end) fails OutOfRange { start, end, size: 3 }
   expect shown(buffer) == "abc|" and buffer.moved() == 0
@@ -53,14 +36,14 @@ test "a cut that's out of range changes nothing" {
 
 test "a large cut shrinks the array" {
   numbers = List.filled_by(1000, i => i)
-  var buffer = buffer_of(numbers)
+  var buffer = buffer_of(each(Constructor.all), numbers)
   expect buffer.cut(10, 1000) == Cut { items: numbers[10..], moved: 10 }
   expect buffer.list() == numbers[..10] and buffer.capacity() == 31 and buffer.gap_position() == 10
 }
 
 test "a cut of any range leaves what a delete would, wherever the gap was" {
   numbers = List.filled_by(40, i => i + 1)
-  var full = buffer_of(numbers)
+  var full = buffer_of(each(Constructor.all), numbers)
   full.insert_all(each(0, 1, 20, 39, 40), [])
   for end in 0..=40 {
     for start in 0..=end {
@@ -76,7 +59,7 @@ test "a cut of any range leaves what a delete would, wherever the gap was" {
 
 test "beyond what a delete would, a cut only asks for the memory of its range" {
   size = each(100, 10_000)
-  var cut_from = buffer_of(List.filled(size, 1))
+  var cut_from = buffer_of(each(Constructor.all), List.filled(size, 1))
   limit = each(0, 10)
   cut_from.set_history_limit(limit)
   var deleted_from = copy cut_from

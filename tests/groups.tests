@@ -4,7 +4,7 @@
 import gap_buffer { GapBuffer }
 import random { Rng }
 
-fn zero() -> Int { 0 }
+import ./helpers { Constructor, buffer_of }
 
 // Makes one call of any kind, which may be empty or refused.
 fn change(edit buffer: GapBuffer<Int>, edit rng: Rng, new_item: Int) {
@@ -55,7 +55,5 @@ fn play(take buffer: GapBuffer<Int>, seed: Int) {
 
 test "undo and redo only give lists that there were while no group was open" (seed: Int) {
   items = List.filled_by(8, i => -1 - i)
-  play(GapBuffer.new(items, 0), seed)
-  play(GapBuffer.new_plain(items, 0), seed)
-  play(GapBuffer.new_by(items, zero), seed)
+  for constructor in Constructor.all { play(buffer_of(constructor, items), seed) }
 }

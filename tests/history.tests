@@ -2,34 +2,12 @@
 
 import gap_buffer { GapBuffer, OutOfRange, Overlap }
 
-fn blank() -> u8 { '_' }
-
-// Each test runs with each constructor.
-fn buffer_of(text: Str, limit: Int? = 10) -> GapBuffer<u8> {
-  var buffer = match each("new", "new_plain", "new_by") {
-    "new" => GapBuffer<u8>.new(copy text.bytes, blank())
-    "new_plain" => GapBuffer<u8>.new_plain(copy text.bytes, blank())
-    else => GapBuffer<u8>.new_by(copy text.bytes, blank)
-  }
-
-  if limit is some(steps) { buffer.set_history_limit(steps) }
-  buffer
-}
-
-// The text, with a bar where the gap is.
-fn shown(buffer: GapBuffer<u8>) -> Text {
-  (before, after) = buffer.slices(0, buffer.size())
-  "{before.utf8_lossy()}|{after.utf8_lossy()}"
-}
-
-fn counts(buffer: GapBuffer<u8>) -> (Int, Int) { (buffer.undo_count(), buffer.redo_count()) }
-
-fn type_at_end(edit buffer: GapBuffer<u8>, text: Str) {
-  for letter in text.bytes { buffer.insert(buffer.size(), letter) }
+import ./helpers {
+  Constructor, buffer_of, copying_constructors, counts, line_of, shown, type_at_end,
 }
 
 test "an edit and a batch are undone and redone from wherever the gap is" {
-  var buffer = buffer_of("hello world")
+  var buffer = line_of(each(Constructor.all), "hello world", limit: 10)
   buffer.insert(5, ',')
   buffer.apply([:replace(0, 1, "J"), :insert(7, "big "), :delete(10, 11)])
   expect shown(buffer) == "J|ello, big word"
@@ -42,7 +20,7 @@ test "an edit and a batch are undone and redone from wherever the gap is" {
 }
 
 test "edits that touch, or insert at one position, are undone and redone in their order" {
-  var buffer = buffer_of("abcdef")
+  var buffer = line_of(each(Constructor.all), "abcdef", limit: 10)
   buffer.apply([
     :delete(2, 4),
     :replace(4, 5, "Z"),
@@ -56,7 +34,7 @@ test "edits that touch, or insert at one position, are undone and redone in thei
 }
 
 test "what's refused, or adds and removes nothing, leaves the history alone" {
-  var buffer = buffer_of("abc")
+  var buffer = line_of(each(Constructor.all), "abc", limit: 10)
   buffer.insert(3, 'd')
   buffer.undo()
   expect buffer.delete(2, 9) fails OutOfRange { .. }
@@ -74,7 +52,7 @@ test "what's refused, or adds and removes nothing, leaves the history alone" {
 }
 
 test "undo and redo leave out a batch's edits that added and removed nothing" {
-  var buffer = buffer_of("abcdef")
+  var buffer = line_of(each(Constructor.all), "abcdef", limit: 10)
   buffer.apply([:delete(0, 0), :replace(2, 3, "C"), :insert(6, "")])
   expect shown(buffer) == "|abCdef"
   expect buffer.undo() == 2 and shown(buffer) == "abc|def"
@@ -82,7 +60,7 @@ test "undo and redo leave out a batch's edits that added and removed nothing" {
 }
 
 test "the oldest undo steps are forgotten first, and then the farthest redo steps" {
-  var buffer = buffer_of("", limit: 3)
+  var buffer = line_of(each(Constructor.all), "", limit: 3)
   type_at_end(edit buffer, "abcde")
   expect counts(buffer) == (3, 0)
   buffer.undo()
@@ -95,15 +73,14 @@ test "the oldest undo steps are forgotten first, and then the farthest redo step
 }
 
 test "no step is kept if the limit was never set, or is 0 or negative" {
-  var buffer = buffer_of("", limit: each(none, 0, -1, Int.min_value()))
+  var buffer = line_of(each(Constructor.all), "", limit: each(none, 0, -1, Int.min_value()))
   type_at_end(edit buffer, "abcde")
   expect buffer.undo() is none and counts(buffer) == (0, 0) and shown(buffer) == "abcde|"
 }
 
 test "undo and redo resize the array as a batch would" {
   items = List.filled_by(1000, i => i)
-  var buffer = GapBuffer.new(items, blank: -1)
-  buffer.set_history_limit(10)
+  var buffer = buffer_of(each(Constructor.all), items, limit: 10)
   expect buffer.delete(10, 1000) == 10 and buffer.capacity() == 31
   expect buffer.undo() == 10 and buffer.list() == items
   expect buffer.capacity() == 1516 and buffer.gap_position() == 1000
@@ -111,7 +88,7 @@ test "undo and redo resize the array as a batch would" {
 }
 
 test "a change in place isn't a step, and stays with its item" {
-  var buffer = buffer_of("abc")
+  var buffer = line_of(each(Constructor.all), "abc", limit: 10)
   buffer.replace(1, 2, "X")
   if edit buffer.get(0) is some(letter) { letter = 'A' }
   if edit buffer.get(1) is some(letter) { letter = 'Y' }
@@ -123,7 +100,7 @@ test "a change in place isn't a step, and stays with its item" {
 }
 
 test "a cut that's refused or empty leaves the history alone" {
-  var buffer = buffer_of("abc")
+  var buffer = line_of(each(Constructor.all), "abc", limit: 10)
   type_at_end(edit buffer, "de")
   buffer.undo()
   expect buffer.cut(2, 9) fails OutOfRange { .. }
@@ -133,13 +110,7 @@ test "a cut that's refused or empty leaves the history alone" {
 }
 
 test "a cut from a buffer that can copy is a step, whose undo leaves the caller's items alone" {
-  var buffer = if each(true, false) {
-    GapBuffer<u8>.new("hello world", blank())
-  } else {
-    GapBuffer<u8>.new_plain("hello world", blank())
-  }
-
-  buffer.set_history_limit(10)
+  var buffer = line_of(each(copying_constructors), "hello world", limit: 10)
   buffer.replace(0, 1, "J")
   cut = buffer.cut(0, 6)
   buffer.insert_all(5, cut.items)
@@ -153,8 +124,7 @@ test "a cut from a buffer that can copy is a step, whose undo leaves the caller'
 }
 
 test "a cut from a buffer that can't copy forgets every step, and its group's, but not the limit" {
-  var buffer = GapBuffer<u8>.new_by("ab", blank)
-  buffer.set_history_limit(2)
+  var buffer = line_of(:new_by, "ab", limit: 2)
   type_at_end(edit buffer, "cde")
   buffer.undo()
   buffer.open_group()
@@ -168,14 +138,8 @@ test "a cut from a buffer that can't copy forgets every step, and its group's, b
   expect counts(buffer) == (2, 0)
 }
 
-fn buffer_that_cant_copy(text: Str) -> GapBuffer<u8> {
-  var buffer = GapBuffer<u8>.new_by(copy text.bytes, blank)
-  buffer.set_history_limit(100)
-  buffer
-}
-
 test "after a group that's no step, changes are steps again, whatever closed it" {
-  var buffer = buffer_that_cant_copy("abc")
+  var buffer = line_of(:new_by, "abc", limit: 100)
   buffer.open_group()
   _ = buffer.cut(0, 1)
   match each("undo", "redo", "limit", "close") {
@@ -191,7 +155,7 @@ test "after a group that's no step, changes are steps again, whatever closed it"
 }
 
 test "a group with only an empty cut and a refused one is still a step" {
-  var buffer = buffer_of("abc", limit: 100)
+  var buffer = line_of(each(Constructor.all), "abc", limit: 100)
   buffer.open_group()
   buffer.insert(3, 'd')
   _ = buffer.cut(1, 1)
@@ -203,7 +167,7 @@ test "a group with only an empty cut and a refused one is still a step" {
 }
 
 test "a paste after a cut that's in no group is a step" {
-  var buffer = buffer_that_cant_copy("abc")
+  var buffer = line_of(:new_by, "abc", limit: 100)
   cut = buffer.cut(0, 2)
   buffer.open_group()
   buffer.insert_all(1, cut.items)
@@ -213,13 +177,7 @@ test "a paste after a cut that's in no group is a step" {
 }
 
 test "a move in a group is undone whole, in a buffer that can copy" {
-  var buffer = if each(true, false) {
-    GapBuffer<u8>.new("abc", blank())
-  } else {
-    GapBuffer<u8>.new_plain("abc", blank())
-  }
-
-  buffer.set_history_limit(100)
+  var buffer = line_of(each(copying_constructors), "abc", limit: 100)
   buffer.open_group()
   cut = buffer.cut(0, 2)
   buffer.insert_all(1, cut.items)
@@ -229,13 +187,7 @@ test "a move in a group is undone whole, in a buffer that can copy" {
 }
 
 test "undoing a move brings its items back as they were when cut" {
-  var notes = if each(true, false) {
-    GapBuffer<Int>.new([60, 62, 64], 0)
-  } else {
-    GapBuffer<Int>.new_plain([60, 62, 64], 0)
-  }
-
-  notes.set_history_limit(100)
+  var notes = buffer_of<Int>(each(copying_constructors), [60, 62, 64], limit: 100)
   notes.open_group()
   cut = notes.cut(0, 1)
   notes.insert_all(2, cut.items)
@@ -249,9 +201,7 @@ test "undoing a move brings its items back as they were when cut" {
   expect notes.redo() is not none and notes.list() == [74, 76, 72]
 }
 
-fn line_of(text: Str) -> GapBuffer<u8> { GapBuffer<u8>.new_plain(copy text.bytes, blank()) }
-
-fn empty_line() -> GapBuffer<u8> { line_of("") }
+fn empty_line() -> GapBuffer<u8> { line_of(:new_plain, "") }
 
 fn texts_of(lines: GapBuffer<GapBuffer<u8>>) -> List<Text> {
   lines.list().map(line => line.list().utf8_lossy())
@@ -259,7 +209,7 @@ fn texts_of(lines: GapBuffer<GapBuffer<u8>>) -> List<Text> {
 
 // This is the example in README.md.
 test "items that can be copied but not compared can be moved by a copy and a delete, and undone" {
-  var lines = GapBuffer.new_by([line_of("a"), line_of("b"), line_of("c")], empty_line)
+  var lines = GapBuffer.new_by(["a", "b", "c"].map(text => line_of(:new_plain, text)), empty_line)
   lines.set_history_limit(100)
   lines.open_group()
   (before, after) = lines.slices(0, 2)
@@ -272,7 +222,7 @@ test "items that can be copied but not compared can be moved by a copy and a del
 }
 
 test "a copy of a buffer has a history of its own" {
-  var buffer = buffer_of("abc")
+  var buffer = line_of(each(Constructor.all), "abc", limit: 10)
   buffer.delete(0, 2)
   var other = copy buffer
   expect other.undo() == 0 and shown(other) == "ab|c" and counts(buffer) == (1, 0)
@@ -280,7 +230,7 @@ test "a copy of a buffer has a history of its own" {
 }
 
 test "nested groups make one step, and an undo closes them" {
-  var buffer = buffer_of("ab")
+  var buffer = line_of(each(Constructor.all), "ab", limit: 10)
   buffer.open_group()
   buffer.insert(2, 'c')
   buffer.open_group()
@@ -296,7 +246,7 @@ test "nested groups make one step, and an undo closes them" {
 }
 
 test "a group counts from its first change, and is a step even if its changes cancel" {
-  var buffer = buffer_of("", limit: 2)
+  var buffer = line_of(each(Constructor.all), "", limit: 2)
   type_at_end(edit buffer, "ab")
   buffer.undo()
   buffer.open_group()
@@ -310,7 +260,7 @@ test "a group counts from its first change, and is a step even if its changes ca
 }
 
 test "closing with no group open does nothing, and groups in a row are separate steps" {
-  var buffer = buffer_of("", limit: 2)
+  var buffer = line_of(each(Constructor.all), "", limit: 2)
   buffer.close_group()
   for word in ["one ", "two ", "three"] {
     buffer.open_group()
@@ -323,7 +273,7 @@ test "closing with no group open does nothing, and groups in a row are separate 
 }
 
 test "a redo with no step to take, or setting the same limit, closes all groups" {
-  var buffer = buffer_of("")
+  var buffer = line_of(each(Constructor.all), "", limit: 10)
   buffer.open_group()
   buffer.open_group()
   type_at_end(edit buffer, "ab")

@@ -3,18 +3,14 @@
 import gap_buffer { Edit, GapBuffer }
 import sim
 
-fn buffer_of(size: Size, limit: Int) -> GapBuffer<u8> {
-  var buffer = GapBuffer<u8>.new_plain(List.filled(size, 'x'), blank: 0)
-  buffer.set_history_limit(limit)
-  buffer
-}
+import ./helpers { line_of }
 
 fn overtype(edit buffer: GapBuffer<u8>, times: Int) {
   for _ in 0..times { buffer.replace(0, 1, "y") }
 }
 
 fn bytes_for_a_session(size: Size, limit: Int) -> Int {
-  var buffer = buffer_of(size, 0)
+  var buffer = line_of(:new_plain, "x".repeat(size), limit: 0)
   sim.bytes_allocated(() => {
     buffer.set_history_limit(limit)
     overtype(edit buffer, 3)
@@ -29,7 +25,7 @@ test "a history takes no more memory for a longer list or a higher limit" {
 }
 
 test "with a limit of 0, typing and deleting allocate nothing, even in a group" {
-  var buffer = buffer_of(100, 0)
+  var buffer = line_of(:new_plain, "x".repeat(100), limit: 0)
   expect sim.bytes_allocated(() => {
     buffer.open_group()
     buffer.insert(50, 'y')
@@ -39,7 +35,8 @@ test "with a limit of 0, typing and deleting allocate nothing, even in a group" 
 }
 
 fn bytes_for_a_batch(empty_edits: Size) -> Int {
-  var buffer = buffer_of(10, 1), batch = List.filled(empty_edits, Edit<u8>.delete(0, 0))
+  var buffer = line_of(:new_plain, "x".repeat(10), limit: 1)
+  var batch = List.filled(empty_edits, Edit<u8>.delete(0, 0))
   batch.push(:delete(1, 2))
   sim.bytes_allocated(() => { buffer.apply(replace(edit batch, [])) })
 }
@@ -58,7 +55,8 @@ fn bytes_to_record_and_undo(edit buffer: GapBuffer<u8>) -> Int {
 }
 
 test "the room for steps is given back when they're forgotten" {
-  var used = buffer_of(10, 2000), fresh = buffer_of(10, 2000)
+  var used = line_of(:new_plain, "x".repeat(10), limit: 2000)
+  var fresh = line_of(:new_plain, "x".repeat(10), limit: 2000)
   overtype(edit used, 1000)
   for _ in 0..each(0, 500, 1000) { used.undo() }
   if used.undo_count() == 0 and each(true, false) {

@@ -3,12 +3,9 @@
 
 import gap_buffer { Direction, OutOfRange, Overlap, Sweep }
 
+import ./helpers { Change }
+
 pub data PlainBuffer<T> { items: List<T>, gap: Int, capacity: Int, moved: Int }
-
-// Every kind of edit is a case of this one.
-pub data Change<T> { start: Int, end: Int, items: List<T> }
-
-fn Change.growth(self) -> Int { @items.size - (@end - @start) }
 
 fn capacity_for(size: Int) -> Int { size + size / 2 + 16 }
 
@@ -48,7 +45,7 @@ fn PlainBuffer.walk(self, route: [Change<T>], direction: Direction) -> Walk {
   for change in route {
     moved += max(0, max(change.start - at, at - change.end))
     at = if direction == :forward { change.end } else { change.start }
-    size += change.growth()
+    size += change.items.size - (change.end - change.start)
     peak = max(peak, size)
   }
 

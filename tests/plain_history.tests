@@ -4,7 +4,8 @@
 
 import gap_buffer { Cut, Sweep }
 
-import ./plain_buffer { Change, PlainBuffer }
+import ./helpers { Change }
+import ./plain_buffer { PlainBuffer }
 
 pub data PlainHistory<T> {
   ids: PlainBuffer<Int>,

@@ -5,7 +5,7 @@ import io
 import random
 import sim
 
-import ./plain_buffer { Change }
+import ./helpers { Change, Constructor, buffer_of, line_of }
 import ./plain_history { PlainHistory }
 
 port Synth {
@@ -233,7 +233,7 @@ fn replace_some(
 
 // A List doesn't show its spare capacity, so `capacity` could be right while memory is wasted.
 test "growing asks for just the new slots, and shrinking gives them back" {
-  var buffer = GapBuffer<u8>.new([], blank: 0)
+  var buffer = line_of(each(Constructor.all), "")
 
   // The second round would allocate nothing if the first had kept its memory.
   for _ in 0..2 {
@@ -258,23 +258,11 @@ fn bytes_held_by(take buffer: GapBuffer<u8>) -> Int {
 test "a buffer of what's left of a long list doesn't keep the long list's memory" {
   var items = List<u8>.filled(50_000, 'x')
   items.truncate(10)
-  expect bytes_held_by(GapBuffer.new(take items, blank: 0)) == 31
+  expect bytes_held_by(buffer_of(each(Constructor.all), take items)) == 31
 }
-
-type Constructor = new | new_plain | new_by
 
 // `remake` gives up the buffer, and makes a new one of the first few of its items.
 type Step = insert(u8) | replace(u8, u8, u8) | apply(u8, u8, u8) | remake(Constructor, u8)
-
-fn zero() -> u8 { 0 }
-
-fn make(constructor: Constructor, take items: List<u8>) -> GapBuffer<u8> {
-  match constructor {
-    :new => GapBuffer.new(items, 0)
-    :new_plain => GapBuffer.new_plain(items, 0)
-    :new_by => GapBuffer.new_by(items, zero)
-  }
-}
 
 fn after_step(take buffer: GapBuffer<u8>, step: Step) -> GapBuffer<u8> {
   size = buffer.size()
@@ -290,7 +278,7 @@ fn after_step(take buffer: GapBuffer<u8>, step: Step) -> GapBuffer<u8> {
     :remake(constructor, kept) => {
       var items = (take buffer).into_list()
       items.truncate(kept)
-      return make(constructor, take items)
+      return buffer_of(constructor, take items)
     }
   }
 
@@ -306,7 +294,7 @@ test "a buffer takes the memory of just its capacity, however it was made and ed
 ) {
   var items = List<u8>.filled(size, 'x')
   items.reserve_exact(spare)
-  var buffer = make(constructor, take items)
+  var buffer = buffer_of(constructor, take items)
   for step in steps { buffer = after_step(take buffer, step) }
 
   // A copy would have no spare memory, so the buffer itself is measured.

@@ -1,9 +1,9 @@
 // Plays editing sessions on the buffer and on its plain version, and compares every answer.
 
-import gap_buffer { Edit, GapBuffer, OutOfRange, Overlap, Sweep }
+import gap_buffer { GapBuffer, OutOfRange, Overlap, Sweep }
 import random { Rng }
 
-import ./plain_buffer { Change }
+import ./helpers { Change }
 import ./plain_history { PlainHistory }
 
 type Outcome = swept(Sweep) | out_of_range(OutOfRange) | overlap(Overlap)
@@ -80,7 +80,7 @@ fn Session.edit_in_batch(edit self) {
     else => {}
   }
 
-  batch = changes.map(as_edit)
+  batch = changes.map(change => change.as_edit())
   expected = outcome_of(() => @plain.apply(changes))
   match expected {
     :swept(_) => expect @buffer.check(batch) succeeds
@@ -89,12 +89,6 @@ fn Session.edit_in_batch(edit self) {
   }
 
   expect outcome_of(() => @buffer.apply(batch)) == expected
-}
-
-fn as_edit<T: Owned + Copy>(change: Change<T>) -> Edit<T> {
-  Change { start, end, items } = change
-  if start == end { return :insert(start, items) }
-  if items.is_empty() { :delete(start, end) } else { :replace(start, end, items) }
 }
 
 fn Session.step(edit self) {

@@ -2,10 +2,10 @@
 
 import gap_buffer { GapBuffer }
 
+import ./helpers { Constructor, buffer_of }
+
 // A step's numbers are reduced to positions that are in range.
 type Step = insert(u8) | insert_all(u8, u8) | delete(u8, u8) | replace(u8, u8, u8)
-
-const blank = -1
 
 fn pick(number: u8, low: Int, high: Int) -> Int { low + Int(number) % (high - low + 1) }
 
@@ -32,7 +32,7 @@ fn slots_of(buffer: GapBuffer<Int>) -> Map<Int, Int> {
 }
 
 test "single edits agree with a plain list, and count the items that moved" (steps: List<Step>) {
-  var buffer = GapBuffer<Int>.new([], blank), model = List<Int>(), next_item = 0, total = 0
+  var buffer = buffer_of(:new, List<Int>()), model = List<Int>(), next_item = 0, total = 0
   for step in steps {
     (start, end, added) = extent(step, model.size)
     items = List.filled_by(added, i => next_item + i)  // No two items are the same.
@@ -61,7 +61,7 @@ test "single edits agree with a plain list, and count the items that moved" (ste
 
 test "every range and item reads back, wherever the gap is" {
   model = List.filled_by(6, i => i * 10)
-  var buffer = GapBuffer.new(model, blank)
+  var buffer = buffer_of(each(Constructor.all), model)
   gap = each(0..=6)
   buffer.insert_all(gap, [])
   for start in 0..=6 {
@@ -78,12 +78,7 @@ test "every range and item reads back, wherever the gap is" {
 // Short moves of plain items copy 64 slots at once, and gaps of 32 or more are swapped in rounds.
 test "a move keeps the items, near either end and however narrow the gap is" {
   model = List.filled_by(200, i => i)
-  var start = if each(true, false) {
-    GapBuffer.new_plain(model, blank)
-  } else {
-    GapBuffer.new(model, blank)
-  }
-
+  var start = buffer_of(each(Constructor.all), model)
   gap_size = each(1, 31, 32, 63, 64, 65)
   start.insert_all(200, List.filled_by(start.capacity() - 200 - gap_size, i => 200 + i))
   (size, items) = (start.size(), start.list())
@@ -99,12 +94,7 @@ test "a move keeps the items, near either end and however narrow the gap is" {
 
 test "moves and resizes that are long enough to be shared among cores keep the items" {
   var model = List.filled_by(400_000, i => i)
-  var buffer = if each(true, false) {
-    GapBuffer.new_plain(model, blank)
-  } else {
-    GapBuffer.new(model, blank)
-  }
-
+  var buffer = buffer_of(each(Constructor.new, :new_plain), model)
   for (at, added) in [(7, 1), (399_000, 1), (200_000, 1), (1000, 250_000)] {
     items = List.filled_by(added, i => -2 - i)
     buffer.insert_all(at, items)
