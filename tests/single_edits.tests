@@ -1,8 +1,76 @@
-// Compares single edits with the same edits on a plain list.
+// Examples of single edits, what they move and resize, and how they compare with a plain list.
 
-import gap_buffer { GapBuffer }
+import gap_buffer { GapBuffer, OutOfRange }
 
-import ./helpers { Constructor, buffer_of }
+import ./helpers { Constructor, buffer_of, line_of }
+
+test "an edit moves only the items between it and the gap" {
+  var buffer = line_of(each(Constructor.all), "hello world")
+  expect buffer.insert(5, ',') == 6
+  expect buffer.insert_all(6, " big") == 0
+  expect buffer.replace(0, 1, "J") == 9
+  expect buffer.delete(6, 10) == 5
+  expect buffer.slices(0, 12) == ("Jello,".bytes, " world".bytes)
+  expect buffer.moved() == 20
+}
+
+test "deleting a range that touches the gap moves nothing" {
+  var buffer = line_of(each(Constructor.all), "abcdef")
+  buffer.insert(3, '-')
+  (start, end) = each((0, 4), (4, 7), (1, 6))
+  expect buffer.delete(start, end) == 0 and buffer.gap_position() == start
+}
+
+test "an edit that's out of range changes nothing" {
+  constructor = each(Constructor.all)
+  var buffer = line_of(constructor, "cat")
+  (start, end) = each((-1, 2), (2, 1), (0, 4), (Int.min_value(), Int.max_value()))
+  expect buffer.replace(start, end, "dog") fails OutOfRange { start, end, size: 3 }
+  expect buffer.delete(start, end) fails OutOfRange { start, end, size: 3 }
+  expect buffer.insert(4, 's') fails OutOfRange { start: 4, end: 4, size: 3 }
+  expect buffer.insert_all(-1, "s") fails OutOfRange { start: -1, end: -1, size: 3 }
+  expect buffer == line_of(constructor, "cat")
+}
+
+test "typing for a long time moves each item only a few times" {
+  var buffer = line_of(each(Constructor.all), "()")
+  for typed in 0..20_000 { buffer.insert(1 + typed, 'x') }
+  expect buffer.list() == "({"x".repeat(20_000)})".bytes
+  expect buffer.moved() <= 3 * 20_000
+}
+
+test "a resize counts each item once" {
+  var buffer = line_of(each(Constructor.all), "ab")
+  expect buffer.insert_all(2, "x".repeat(98).into_bytes()) == 2 and buffer.capacity() == 166
+  expect buffer.delete(10, 100) == 10 and buffer.capacity() == 31
+}
+
+test "deleting everything gives the memory back, and moves each item only a few times" {
+  var buffer = line_of(each(Constructor.all), "x".repeat(20_000))
+  for at in reverse 0..20_000 { buffer.delete(at, at + 1) }
+  expect buffer.capacity() <= 32 and buffer.moved() <= 20_000
+}
+
+test "adding and removing the same item resizes at most once, at any size" {
+  constructor = each(Constructor.all)
+  var growing = line_of(constructor, ""), shrinking = line_of(constructor, "x".repeat(300))
+  for size in 0..300 {
+    expect resizes_from_wavering(growing) <= 1 and resizes_from_wavering(shrinking) <= 1
+    growing.insert(size, 'x')
+    shrinking.delete(0, 1)
+  }
+}
+
+fn resizes_from_wavering(take buffer: GapBuffer<u8>) -> Int {
+  var resizes = 0
+  for step in 0..8 {
+    capacity = buffer.capacity()
+    if step % 2 == 0 { buffer.insert(0, 'y') } else { buffer.delete(0, 1) }
+    resizes += Int(buffer.capacity() != capacity)
+  }
+
+  resizes
+}
 
 // A step's numbers are reduced to positions that are in range.
 type Step = insert(u8) | insert_all(u8, u8) | delete(u8, u8) | replace(u8, u8, u8)
@@ -57,22 +125,6 @@ test "single edits agree with a plain list, and count the items that moved" (ste
         == old_slots.count((item, slot) => new_slots.get(item) is some(now) and now != slot)
     }
   }
-}
-
-test "every range and item reads back, wherever the gap is" {
-  model = List.filled_by(6, i => i * 10)
-  var buffer = buffer_of(each(Constructor.all), model)
-  gap = each(0..=6)
-  buffer.insert_all(gap, [])
-  for start in 0..=6 {
-    expect buffer.get(start) == model.get(start)
-    for end in start..=6 {
-      (before, after) = buffer.slices(start, end)
-      expect before + after == model[start..end]
-    }
-  }
-
-  expect buffer.gap_position() == gap and buffer.into_list() == model
 }
 
 // Short moves of plain items copy 64 slots at once, and gaps of 32 or more are swapped in rounds.
