@@ -1,9 +1,12 @@
-// Examples of cuts, and how they compare with deletes.
+// Examples of cuts, how they compare with deletes, and what they do to the history. Those inside a
+// group are in groups.tests.
 
 import gap_buffer { Cut, OutOfRange }
 import sim
 
-import ./helpers { Constructor, buffer_of, line_of, shown }
+import ./helpers {
+  Constructor, buffer_of, copying_constructors, counts, line_of, shown, type_at_end,
+}
 
 test "a cut's items can be pasted elsewhere" {
   var buffer = line_of(each(Constructor.all), "hello world")
@@ -66,4 +69,38 @@ test "beyond what a delete would, a cut only asks for the memory of its range" {
   for_delete = sim.bytes_allocated(() => { deleted_from.delete(40, 60) })
   for_cut = sim.bytes_allocated(() => { _ = cut_from.cut(40, 60) })
   expect for_cut <= for_delete + 20 * 8
+}
+
+test "a cut that's refused or empty leaves the history alone" {
+  var buffer = line_of(each(Constructor.all), "abc", limit: 10)
+  type_at_end(edit buffer, "de")
+  buffer.undo()
+  expect buffer.cut(2, 9) fails OutOfRange { .. }
+  expect buffer.cut(1, 1).items.is_empty()
+  expect counts(buffer) == (1, 1) and shown(buffer) == "a|bcd"
+  expect buffer.redo() == 3 and shown(buffer) == "abcde|"
+}
+
+test "a cut from a buffer that can copy is a step, whose undo leaves the caller's items alone" {
+  var buffer = line_of(each(copying_constructors), "hello world", limit: 10)
+  buffer.replace(0, 1, "J")
+  cut = buffer.cut(0, 6)
+  buffer.insert_all(5, cut.items)
+  if edit buffer.get(5) is some(letter) { letter = 'C' }
+  expect shown(buffer) == "worldCello |" and counts(buffer) == (3, 0)
+  expect buffer.undo() == 0 and shown(buffer) == "world|"
+  expect buffer.undo() == 5 and shown(buffer) == "Jello |world" and cut.items == "Jello ".bytes
+  expect buffer.undo() == 5 and shown(buffer) == "h|ello world"
+  while buffer.redo() is not none {}
+  expect shown(buffer) == "worldCello |"
+}
+
+test "a paste after a cut that's in no group is a step" {
+  var buffer = line_of(:new_by, "abc", limit: 100)
+  cut = buffer.cut(0, 2)
+  buffer.open_group()
+  buffer.insert_all(1, cut.items)
+  buffer.close_group()
+  expect shown(buffer) == "cab|" and counts(buffer) == (1, 0)
+  expect buffer.undo() == 0 and shown(buffer) == "c|"
 }
