@@ -36,11 +36,11 @@ test "a buffer of what's left of a long list doesn't keep the long list's memory
 }
 
 // `remake` gives up the buffer, and makes a new one of the first few of its items.
-type Step = insert(u8) | replace(u8, u8, u8) | apply(u8, u8, u8) | remake(Constructor, u8)
+type Call = insert(u8) | replace(u8, u8, u8) | apply(u8, u8, u8) | remake(Constructor, u8)
 
-fn after_step(take buffer: GapBuffer<u8>, step: Step) -> GapBuffer<u8> {
+fn after_call(take buffer: GapBuffer<u8>, call: Call) -> GapBuffer<u8> {
   size = buffer.size()
-  match step {
+  match call {
     :insert(at) => _ = buffer.insert(min(at, size), 'x')
     :replace(at, removed, added) =>
       _ = buffer.replace(min(at, size), min(Int(at) + removed, size), List.filled(added, 'x'))
@@ -64,12 +64,12 @@ test "a buffer takes the memory of just its capacity, however it was made and ed
   constructor: Constructor,
   size: u8,
   spare: u16,
-  steps: List<Step>,
+  calls: List<Call>,
 ) {
   var items = List<u8>.filled(size, 'x')
   items.reserve_exact(spare)
   var buffer = buffer_of(constructor, take items)
-  for step in steps { buffer = after_step(take buffer, step) }
+  for call in calls { buffer = after_call(take buffer, call) }
 
   // A copy would have no spare memory, so the buffer itself is measured.
   capacity = buffer.capacity()

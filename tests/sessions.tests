@@ -91,7 +91,7 @@ fn Session.edit_in_batch(edit self) {
   expect outcome_of(() => @buffer.apply(batch)) == expected
 }
 
-fn Session.step(edit self) {
+fn Session.edit_any_way(edit self) {
   (size, gap) = (@buffer.size(), @buffer.gap_position())
   anywhere = @rng.below(size + 1)
   match @rng.below(18) {
@@ -112,7 +112,7 @@ fn Session.set_limit(edit self, limit: Int) {
   @plain.set_limit(limit)
 }
 
-fn Session.step_with_history(edit self) {
+fn Session.edit_or_use_history(edit self) {
   match @rng.below(24) {
     0 => @set_limit([-1, 1, 2, 3, 5, 10, 100, Int.max_value()][@rng.below(8)])
     1..=2 => {
@@ -132,7 +132,7 @@ fn Session.step_with_history(edit self) {
     }
     7..=9 => for _ in 0..=@rng.below(4) { expect @buffer.undo() == @plain.undo() }
     10..=12 => for _ in 0..=@rng.below(3) { expect @buffer.redo() == @plain.redo() }
-    else => @step()
+    else => @edit_any_way()
   }
 }
 
@@ -160,28 +160,28 @@ fn play<T: Owned + Copy + Equal>(
   }
 
   for _ in 0..60 {
-    session.step()
+    session.edit_any_way()
     session.expect_agreement()
   }
 
   session.set_limit(100)
   for _ in 0..60 {
-    session.step_with_history()
+    session.edit_or_use_history()
     session.expect_agreement()
   }
 
   expect session.buffer.into_list() == session.plain.items()
 }
 
-data Step { note: u8, length: u16, offset: i32 }
+data Note { pitch: u8, length: u16, offset: i32 }
 
 fn byte_of(n: Int) -> u8 { u8(1 + n % 251) }
 
 fn line_of(n: Int) -> Text { "line {n}" }
 
-fn step_of(n: Int) -> Step { Step { note: u8.wrap(n), length: 96, offset: i32(n) } }
+fn note_of(n: Int) -> Note { Note { pitch: u8.wrap(n), length: 96, offset: i32(n) } }
 
-fn no_step() -> Step { Step { note: 0, length: 0, offset: 0 } }
+fn rest() -> Note { Note { pitch: 0, length: 0, offset: 0 } }
 
 test "sessions on bytes agree with the plain version" (seed: Int) {
   play(seed, byte_of, items => GapBuffer.new(items, 0))
@@ -191,11 +191,11 @@ test "sessions on lines agree with the plain version" (seed: Int) {
   play(seed, line_of, items => GapBuffer.new(items, ""))
 }
 
-test "sessions on steps agree with the plain version" (seed: Int) {
-  play(seed, step_of, items => GapBuffer.new_by(items, no_step), can_copy: false)
+test "sessions on notes agree with the plain version" (seed: Int) {
+  play(seed, note_of, items => GapBuffer.new_by(items, rest), can_copy: false)
 }
 
 test "sessions on buffers of plain items agree with the plain version" (seed: Int) {
   play(seed, byte_of, items => GapBuffer.new_plain(items, 0))
-  play(seed, step_of, items => GapBuffer.new_plain(items, no_step()))
+  play(seed, note_of, items => GapBuffer.new_plain(items, rest()))
 }

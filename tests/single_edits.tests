@@ -63,23 +63,23 @@ test "adding and removing the same item resizes at most once, at any size" {
 
 fn resizes_from_wavering(take buffer: GapBuffer<u8>) -> Int {
   var resizes = 0
-  for step in 0..8 {
+  for turn in 0..8 {
     capacity = buffer.capacity()
-    if step % 2 == 0 { buffer.insert(0, 'y') } else { buffer.delete(0, 1) }
+    if turn % 2 == 0 { buffer.insert(0, 'y') } else { buffer.delete(0, 1) }
     resizes += Int(buffer.capacity() != capacity)
   }
 
   resizes
 }
 
-// A step's numbers are reduced to positions that are in range.
-type Step = insert(u8) | insert_all(u8, u8) | delete(u8, u8) | replace(u8, u8, u8)
+// An edit's numbers are reduced to positions that are in range.
+type SingleEdit = insert(u8) | insert_all(u8, u8) | delete(u8, u8) | replace(u8, u8, u8)
 
 fn pick(number: u8, low: Int, high: Int) -> Int { low + Int(number) % (high - low + 1) }
 
-// The range that a step removes, and how many items it adds.
-fn extent(step: Step, size: Size) -> (Int, Int, Int) {
-  (from, length, added) = match step {
+// The range that an edit removes, and how many items it adds.
+fn extent(change: SingleEdit, size: Size) -> (Int, Int, Int) {
+  (from, length, added) = match change {
     :insert(at) => (at, u8(0), u8(1))
     :insert_all(at, count) => (at, u8(0), count)
     :delete(at, count) => (at, count, u8(0))
@@ -99,15 +99,17 @@ fn slots_of(buffer: GapBuffer<Int>) -> Map<Int, Int> {
   slots
 }
 
-test "single edits agree with a plain list, and count the items that moved" (steps: List<Step>) {
+test "single edits agree with a plain list, and count the items that moved" (
+  changes: List<SingleEdit>,
+) {
   var buffer = buffer_of(:new, List<Int>()), model = List<Int>(), next_item = 0, total = 0
-  for step in steps {
-    (start, end, added) = extent(step, model.size)
+  for change in changes {
+    (start, end, added) = extent(change, model.size)
     items = List.filled_by(added, i => next_item + i)  // No two items are the same.
     next_item += added
     (old_slots, old_capacity) = (slots_of(buffer), buffer.capacity())
 
-    moved = match step {
+    moved = match change {
       :insert(_) => buffer.insert(start, items[0])
       :insert_all(_, _) => buffer.insert_all(start, items)
       :delete(_, _) => buffer.delete(start, end)
