@@ -46,11 +46,19 @@ fn move_first_to_end<T: Owned>(edit buffer: GapBuffer<T>) {
   buffer.insert_all(buffer.size(), cut.items)
 }
 
+fn park_the_gap<T: Owned>(edit buffer: GapBuffer<T>) {
+  require buffer.size() > 0
+  claim succeeds and buffer.gap_position() == 1 and buffer.capacity() <= 3 * buffer.size() + 32
+
+  buffer.insert_all(0, buffer.cut(0, 1).items)
+}
+
 fn edit_with_history<T: Owned>(edit buffer: GapBuffer<T>, take item: T) {
   buffer.set_history_limit(10)
   replace_first(edit buffer, item)
   undo_and_redo(edit buffer)
   move_first_to_end(edit buffer)
+  park_the_gap(edit buffer)
 }
 
 fn main() {

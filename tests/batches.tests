@@ -2,7 +2,7 @@
 
 import gap_buffer { Direction, Edit, GapBuffer, OutOfRange, Overlap, Sweep }
 
-import ./helpers { Change, Constructor, line_of }
+import ./helpers { Change, Constructor, line_of, shown }
 
 // The test runs again for each constructor.
 fn after_batch(text: Str, take batch: List<Edit<u8>>) -> Text {
@@ -54,6 +54,13 @@ test "overlapping edits are refused, and named" {
     first: 0,
     second: 2,
   }
+}
+
+test "an insert of nothing overlaps a range that it's inside, but not one that it touches" {
+  var buffer = line_of(each(Constructor.all), "abcd", limit: 10)
+  expect buffer.apply([:delete(1, 3), :insert(2, "")]) fails Overlap { first: 0, second: 1 }
+  expect buffer.apply([:delete(1, 3), :insert(3, "")]) == Sweep { direction: :forward, moved: 1 }
+  expect shown(buffer) == "a|d" and buffer.undo_count() == 1
 }
 
 expect "{Overlap { first: 0, second: 2 }}" == "edits 0 and 2 of the batch overlap"

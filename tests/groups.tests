@@ -1,6 +1,6 @@
 // Examples of groups, with and without cuts in them, and a search for one that's undone in part.
 
-import gap_buffer { GapBuffer, OutOfRange }
+import gap_buffer { GapBuffer, OutOfRange, Sweep }
 import random { Rng }
 
 import ./helpers {
@@ -60,6 +60,20 @@ test "a redo with no step to take, or setting the same limit, closes all groups"
   expect counts(buffer) == (3, 0)
 }
 
+test "a copy made while a group is open has its own open group" {
+  var first = line_of(each(Constructor.all), "ab", limit: 10)
+  first.open_group()
+  first.insert(2, 'c')
+  var second = copy first
+  first.close_group()
+  first.insert(3, 'd')
+  second.insert(3, 'e')
+  expect first.undo_count() == 2 and second.undo_count() == 1
+  first.undo()
+  second.undo()
+  expect shown(first) == "abc|" and shown(second) == "ab|"
+}
+
 test "a group with only an empty cut and a refused one is still a step" {
   var buffer = line_of(each(Constructor.all), "abc", limit: 100)
   buffer.open_group()
@@ -80,6 +94,26 @@ test "a move in a group is undone whole, in a buffer that can copy" {
   buffer.close_group()
   expect shown(buffer) == "cab|" and counts(buffer) == (1, 0)
   expect buffer.undo() == 1 and shown(buffer) == "ab|c"
+}
+
+test "a group of a batch, a cut and a paste is undone and redone whole, or not at all" {
+  constructor = each(Constructor.all)
+  var buffer = line_of(constructor, "abcdef", limit: 10)
+  buffer.open_group()
+  sweep = buffer.apply([:replace(0, 1, "AA"), :delete(4, 5)])
+  expect sweep == Sweep { direction: :backward, moved: 4 } and shown(buffer) == "AA|bcdf"
+  cut = buffer.cut(2, 4)
+  expect cut.moved == 0
+  expect buffer.insert_all(0, cut.items) == 2
+  buffer.close_group()
+  expect shown(buffer) == "bc|AAdf"
+  if constructor == :new_by {
+    expect buffer.undo() is none and shown(buffer) == "bc|AAdf"
+    expect buffer.redo() is none and shown(buffer) == "bc|AAdf"
+  } else {
+    expect buffer.undo() == 6 and shown(buffer) == "a|bcdef"
+    expect buffer.redo() == 6 and shown(buffer) == "bc|AAdf"
+  }
 }
 
 test "undoing a move brings its items back as they were when cut" {

@@ -85,6 +85,37 @@ test "undo and redo resize the array as a batch would" {
   expect buffer.redo() == 10 and buffer.list() == items[..10] and buffer.capacity() == 31
 }
 
+test "an insert grows the array the same way by any call, and its undo doesn't shrink it" {
+  var buffer = line_of(each(Constructor.all), "ab", limit: 10)
+  expect buffer.insert_all(2, "x".repeat(16).into_bytes()) == 0 and buffer.capacity() == 19
+  moved = each(buffer.insert(0, 'y'), buffer.insert_all(0, "y"), buffer.replace(0, 0, "y"))
+  expect moved == 36 and buffer.capacity() == 44 and shown(buffer) == "y|ab{"x".repeat(16)}"
+  expect buffer.undo() == 0 and buffer.gap_position() == 0 and buffer.capacity() == 44
+}
+
+test "a delete and a cut shrink the array alike, and undoing them grows it again" {
+  (constructor, is_cut) = (each(Constructor.all), each(false, true))
+  var buffer = line_of(constructor, "x".repeat(100), limit: 10)
+  for (start, end, moved, capacity) in [(45, 100, 0, 166), (0, 1, 88, 82)] {
+    expect moved == if is_cut { buffer.cut(start, end).moved } else { buffer.delete(start, end) }
+    expect buffer.capacity() == capacity
+  }
+
+  if is_cut and constructor == :new_by {
+    expect buffer.undo() is none
+  } else {
+    expect buffer.undo() == 0
+    expect buffer.undo() == 89 and buffer.size() == 100 and buffer.capacity() == 166
+  }
+}
+
+test "an edit is a step even if the list looks the same afterward" {
+  var buffer = line_of(each(Constructor.all), "abc", limit: 10)
+  buffer.insert(3, 'd')
+  buffer.undo()
+  expect buffer.replace(1, 2, "b") == 1 and shown(buffer) == "ab|c" and counts(buffer) == (1, 0)
+}
+
 test "a change in place isn't a step, and stays with its item" {
   var buffer = line_of(each(Constructor.all), "abc", limit: 10)
   buffer.replace(1, 2, "X")
