@@ -68,6 +68,42 @@ pub fn GapArray.into_list(take self) -> List<T> {
   slots
 }
 
+// These three make a single edit, and return how many items that moved. `insert` and `delete` give
+// what `replace` would, and are faster for having no list of new items.
+pub inline fn GapArray.replace(edit self, start: Size, end: Size, take items: List<T>) -> Int {
+  count = items.size
+  @splice(start, end, count, items, (edit array, take new) => array.put_before_gap(new))
+}
+
+pub inline fn GapArray.insert(edit self, at: Size, take item: T) -> Int {
+  @splice(at, at, 1, item, (edit array, take new) => array.put_one_before_gap(new))
+}
+
+pub inline fn GapArray.delete(edit self, start: Size, end: Size) -> Int {
+  @splice(start, end, 0, (), (edit _array, take _new) => {})
+}
+
+// The steps of a single edit. `put` fills `count` slots with what's `added`.
+inline fn GapArray.splice<T: Owned, Added>(
+  edit self,
+  start: Size,
+  end: Size,
+  count: Size,
+  take added: Added,
+  put: fn(edit GapArray<T>, take Added),
+) -> Int {
+  require start <= end <= @size()
+
+  // An edit that lengthens the list can't leave the array too large, and no other can outgrow it.
+  growth = count - (end - start)
+  moved_before = @moved
+  if growth > 0 { @make_room(growth) }
+  @remove(start, end, drop)
+  put(edit self, added)
+  if growth <= 0 { @release_room() }
+  @moved - moved_before
+}
+
 // Brings the gap to the nearest point of the range, and widens it to cover the range. So the items
 // that are removed never move. Unless they're plain, those of a short range are passed to
 // `discard`, and those of a long one are dropped where they are.
@@ -121,7 +157,7 @@ pub spec fn GapArray.is_same_outside(self, before: GapArray<T>, start: Int, end:
     and identical(@items()[end..], before.items()[end..])
 }
 
-pub inline fn GapArray.put_one_before_gap(edit self, take item: T) {
+inline fn GapArray.put_one_before_gap(edit self, take item: T) {
   require @gap_size() > 1
   claim @is_filled_from(old self, [old item]) and @gap_start == old @gap_start + 1
 

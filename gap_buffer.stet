@@ -179,12 +179,8 @@ pub inline fn GapBuffer.insert(edit self, at: Int, take item: T) -> ignorable In
   }
 
   check_range(at, at, @size())
-  moved_before = @moved()
   if edit @history is some(history) { history.record_edit(edit @array, at, at, 1) }
-  @array.make_room(1)
-  @array.remove(at, at, drop)
-  @array.put_one_before_gap(item)
-  @moved() - moved_before
+  @array.insert(at, item)
 }
 
 // Inserts the items, and leaves the gap after them.
@@ -233,13 +229,8 @@ pub inline fn GapBuffer.replace(
   }
 
   check_range(start, end, @size())
-  moved_before = @moved()
   if edit @history is some(history) { history.record_edit(edit @array, start, end, items.size) }
-  @array.make_room(items.size - (end - start))
-  @array.remove(start, end, drop)
-  @array.put_before_gap(items)
-  @array.release_room()
-  @moved() - moved_before
+  @array.replace(start, end, items)
 }
 
 // Like `delete`, and hands over the items that were in the range.
@@ -252,28 +243,37 @@ pub fn GapBuffer.cut(edit self, start: Int, end: Int) -> Cut<T> fails OutOfRange
   claim if fails range { range == OutOfRange { start, end, size: old @size() } }
   claim if fails { identical(self, old self) }
   claim if succeeds { identical(result.items, (old self).items()[start..end]) }
-  claim if succeeds {
-    identical(@items(), (old self).items()[..start] + (old self).items()[end..])
-  }
-
-  claim if succeeds { @shape() == (old self).shape().after_edit(start, end, 0) }
-  claim if succeeds { @moved() == old @moved() + result.moved }
+  claim if succeeds { @has_replaced(old self, start, end, [], result.moved) }
   claim if succeeds {
     identical(@timeline(), (old self).timeline().after_cut(@items(), start < end, old @can_copy()))
   }
 
   check_range(start, end, @size())
-  moved_before = @moved()
+
+  // The other edits record first, since the history takes the items that they remove. These go to
+  // the caller, so they're taken out first, as one list for the history to copy.
   items = @array.take_out(start, end)
   if edit @history is some(history) { history.record_cut(@array, start, items) }
-  @array.remove(start, end, drop)
-  @array.release_room()
-  Cut { items, moved: @moved() - moved_before }
+  Cut { items, moved: @array.delete(start, end) }
 }
 
-// What a single edit does. It moves the items between the gap and its range, and no others unless
-// it resizes the array.
+// All that a single edit does, including to the history.
 spec fn GapBuffer.is_edit_of(
+  self,
+  before: GapBuffer<T>,
+  start: Int,
+  end: Int,
+  added: [T],
+  moved: Int,
+) -> Bool {
+  is_change = start < end or added.size > 0
+  @has_replaced(before, start, end, added, moved)
+    and identical(@timeline(), before.timeline().after_edit(@items(), is_change))
+}
+
+// What a single edit or a cut does to the items, the gap and the counts. It moves the items between
+// the gap and its range, and no others unless it resizes the array.
+spec fn GapBuffer.has_replaced(
   self,
   before: GapBuffer<T>,
   start: Int,
@@ -284,13 +284,8 @@ spec fn GapBuffer.is_edit_of(
   gap = before.gap_position()
   0 <= start <= end <= before.items().size
     and identical(@items(), before.items()[..start] + added + before.items()[end..])
-    and @gap_position() == start + added.size
     and @shape() == before.shape().after_edit(start, end, added.size)
     and @moved() == before.moved() + moved
-    and identical(
-      @timeline(),
-      before.timeline().after_edit(@items(), start < end or added.size > 0),
-    )
     and if @capacity() == before.capacity() { moved == max(0, max(start - gap, gap - end)) }
 }
 
