@@ -23,8 +23,7 @@ import ./timelines { Timeline, without_history }
 // There's no history while its limit is 0. Groups needn't be counted then, since setting a limit
 // would close them.
 pub type GapBuffer<T: Owned> { array: GapArray<T>, history: History<T>? = none }
-  // The array stays in proportion to the items.
-  claim @array.capacity() <= 3 * @array.size() + 32
+  claim @array.shape().is_in_proportion()
   claim if @history is some(history) { history.fits(@array.size()) }
   claim every pub method except [get] { @can_copy() == old @can_copy() }
 

@@ -204,8 +204,8 @@ fn forget_extra_steps<T: Owned>(
 
 // These return how many items moved, or none if there's no step to take.
 internal fn History.undo(edit self, edit array: GapArray<T>) -> Int? {
-  proved require @fits(array.size()) and array.capacity() <= 3 * array.size() + 32
-  claim @fits(array.size()) and array.capacity() <= 3 * array.size() + 32
+  proved require @fits(array.size())
+  claim @fits(array.size())
   claim identical(@timeline(array.items()), (old self).timeline((old array).items()).after_undo())
 
   @close_all_groups()
@@ -213,8 +213,8 @@ internal fn History.undo(edit self, edit array: GapArray<T>) -> Int? {
 }
 
 internal fn History.redo(edit self, edit array: GapArray<T>) -> Int? {
-  proved require @fits(array.size()) and array.capacity() <= 3 * array.size() + 32
-  claim @fits(array.size()) and array.capacity() <= 3 * array.size() + 32
+  proved require @fits(array.size())
+  claim @fits(array.size())
   claim identical(@timeline(array.items()), (old self).timeline((old array).items()).after_redo())
 
   @close_all_groups()
@@ -229,9 +229,6 @@ fn take_step<T: Owned>(
 ) -> Int? {
   proved require steps_fit(from.items(), array.size()) and steps_fit(to.items(), array.size())
   claim steps_fit(from.items(), array.size()) and steps_fit(to.items(), array.size())
-  claim if old array.capacity() <= 3 * old array.size() + 32 {
-    array.capacity() <= 3 * array.size() + 32
-  }
 
   step = try from.pop()
   moved_before = array.moved

@@ -23,10 +23,6 @@ internal fn replay<T: Owned>(edit array: GapArray<T>, take step: Step<T>) -> Ste
   claim identical(array.items(), items_after((old array).items(), old step))
   claim array.shape() == (old array).shape().after_step(old step)
   claim array.size() == size_after(old array.size(), old step)
-  claim if old array.capacity() <= 3 * old array.size() + 32 {
-    array.capacity() <= 3 * array.size() + 32
-  }
-
   claim step_fits(result, array.size()) and size_after(array.size(), result) == old array.size()
   claim identical(items_after(array.items(), result), (old array).items())
 
@@ -42,10 +38,6 @@ internal fn replay<T: Owned>(edit array: GapArray<T>, take step: Step<T>) -> Ste
     )
     invariant identical(items_after(array.items(), reverse_step), (old array).items())
     invariant array.shape().after_step(step) == (old array).shape().after_step(old step)
-    invariant if old array.capacity() <= 3 * old array.size() + 32 {
-      array.capacity() <= 3 * array.size() + 32
-    }
-
     decreases step.size
 
     reverse_step.push(replay_batch(edit array, batch))
@@ -59,7 +51,6 @@ fn replay_batch<T: Owned>(edit array: GapArray<T>, take batch: List<Edit<T>>) ->
   claim identical(array.items(), last_to_first((old array).items(), old batch))
   claim array.shape() == (old array).shape().after_batch(old batch)
   claim array.size() == old array.size() + growth_of(old batch)
-  claim array.capacity() <= 3 * array.size() + 32
   claim not result.is_empty() and takes_back(result, array.items(), (old array).items())
 
   survey = survey_of(batch, array.size()) else panic("a recorded batch doesn't fit the list")

@@ -9,6 +9,9 @@ import ./planning { Direction }
 // All that a caller can see of a buffer, apart from its items.
 pub spec data Shape { size: Int, gap_position: Int, capacity: Int, moved: Int }
 
+// The limit on a buffer's capacity.
+pub spec fn Shape.is_in_proportion(self) -> Bool { @capacity <= 3 * @size + 32 }
+
 // A new buffer has its gap after its items.
 pub spec fn new_shape(size: Int) -> Shape {
   Shape { size, gap_position: size, capacity: capacity_for(size), moved: 0 }
@@ -47,6 +50,9 @@ pub spec fn Shape.after_batch<T: Owned>(self, edits: [Edit<T>]) -> Shape {
 // An undo or a redo makes a step's batches one after another, starting with the last.
 pub spec fn Shape.after_step<T: Owned>(self, step: [List<Edit<T>>]) -> Shape {
   decreases step.size
+
+  // Each sweep ends by shrinking the array if it has to, so undo and redo keep the limit.
+  claim if result != self and result.size >= 0 { result.is_in_proportion() }
 
   batch = step.last() else return self
   @after_batch(batch).after_step(step[..step.size - 1])
