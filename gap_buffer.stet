@@ -13,11 +13,11 @@ import ./edits {
 }
 import ./gap_array { GapArray }
 import ./history { History }
-import ./planning { cheaper_plan, plan_counts_every_move, sort_and_survey, survey_of }
+import ./planning { sort_and_survey, survey_of }
 import ./reversing { sweep_reversibly }
 import ./shapes { Shape, new_shape }
 import ./sizing
-import ./sweeping { layout_of, sweep }
+import ./sweeping { plan_sweep, sweep }
 import ./timelines { Timeline, without_history }
 
 // There's no history while its limit is 0. Groups needn't be counted then, since setting a limit
@@ -326,15 +326,13 @@ pub fn GapBuffer.apply(edit self, take batch: List<Edit<T>>) -> ignorable Sweep
   if batch.is_empty() { return Sweep { direction: :forward, moved: 0 } }
 
   survey = sort_and_survey(edit batch, @size())
-  proof plan_counts_every_move(:forward, layout_of(@array), survey, @shape(), batch)
-  proof plan_counts_every_move(:backward, layout_of(@array), survey, @shape(), batch)
   proof no_change_keeps_items(@items(), batch)
-  plan = cheaper_plan(layout_of(@array), survey)
+  plan = plan_sweep(@array, survey, batch)
   moved_before = @moved()
   if edit @history is some(history) {
     history.record(sweep_reversibly(edit @array, plan, batch))
   } else {
-    _ = sweep(edit @array, plan, batch)
+    sweep(edit @array, plan, batch)
   }
 
   Sweep { direction: plan.direction, moved: @moved() - moved_before }

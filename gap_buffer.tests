@@ -2,6 +2,7 @@
 // Those that only need what a caller can see are in tests/.
 
 import ./planning { plan_for }
+import ./sweeping { layout_of }
 
 unique type Ticket { number: Int }
 
@@ -77,7 +78,9 @@ fn forced_sweep(
 ) -> (Int, List<Int>) {
   survey = survey_of(batch, buffer.size()) else panic("the batch is out of order")
   plan = plan_for(direction, layout_of(buffer.array), survey)
-  moved = sweep(edit buffer.array, plan, batch)
+  moved_before = buffer.moved()
+  sweep(edit buffer.array, plan, batch)
+  moved = buffer.moved() - moved_before
   expect moved == plan.cost
   (moved, buffer.into_list())
 }

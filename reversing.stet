@@ -7,10 +7,10 @@ part proofs/reversing
 
 import ./edits { Edit, added_by, has_change, is_in_order, last_to_first }
 import ./gap_array { GapArray }
-import ./planning { Plan, cheaper_plan, plan_counts_every_move, survey_of }
+import ./planning { Plan, survey_of }
 import ./shapes { growth_of, peak_growth_of }
 import ./stack { newest_of }
-import ./sweeping { layout_of, most_added, most_moved, next_edit_forward, sweep }
+import ./sweeping { most_added, most_moved, next_edit_forward, plan_sweep, sweep }
 import ./timelines { nearest }
 
 // The batches that take the list to the one before it in its history, or the one after. The last of
@@ -54,10 +54,8 @@ fn replay_batch<T: Owned>(edit array: GapArray<T>, take batch: List<Edit<T>>) ->
   claim not result.is_empty() and takes_back(result, array.items(), (old array).items())
 
   survey = survey_of(batch, array.size()) else panic("a recorded batch doesn't fit the list")
-  proof plan_counts_every_move(:forward, layout_of(array), survey, array.shape(), batch)
-  proof plan_counts_every_move(:backward, layout_of(array), survey, array.shape(), batch)
   prove batch[0].is_change()
-  sweep_reversibly(edit array, cheaper_plan(layout_of(array), survey), batch)
+  sweep_reversibly(edit array, plan_sweep(array, survey, batch), batch)
 }
 
 // Like `sweep`, and returns the batch's reverse. That's empty if no edit adds or removes an item.
@@ -78,7 +76,7 @@ internal fn sweep_reversibly<T: Owned>(
   claim result.is_empty() != has_change(old batch)
 
   reverse_batch = take_reverse(edit array, batch)
-  _ = sweep(edit array, plan, batch)
+  sweep(edit array, plan, batch)
   reverse_batch
 }
 

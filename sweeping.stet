@@ -1,4 +1,4 @@
-// Carries out a batch's plan on the array.
+// Chooses a batch's plan for the array, and carries it out.
 //
 // The edits are listed from left to right. Each is used up as it's made, while its items are
 // still in the cache.
@@ -7,7 +7,7 @@ part proofs/sweeping
 
 import ./edits { Edit, is_in_order, last_to_first }
 import ./gap_array { GapArray }
-import ./planning { Direction, Layout, Plan }
+import ./planning { Direction, Layout, Plan, Survey, cheaper_plan, plan_counts_every_move }
 import ./shapes { growth_of, parked_at, peak_growth_of, travel_of }
 
 // Within these limits, no count can overflow partway through a sweep. No machine has room for this
@@ -19,17 +19,30 @@ pub fn layout_of<T: Owned>(array: GapArray<T>) -> Layout {
   Layout { size: array.size(), gap_position: array.gap_start, gap_size: array.gap_size() }
 }
 
-// Moves the batch's items into the array, and returns how many of the array's items moved.
-internal fn sweep<T: Owned>(edit array: GapArray<T>, plan: Plan, take batch: List<Edit<T>>) -> Int {
+// Plans to sweep the batch that was surveyed from whichever end moves fewer items. It's inline for
+// the same reason as `cheaper_plan`.
+internal inline fn plan_sweep<T: Owned>(
+  array: GapArray<T>,
+  survey: Survey,
+  batch: [Edit<T>],
+) -> Plan {
+  proved require survey.describes(batch) and is_in_order(batch, array.size())
+
+  proof plan_counts_every_move(:forward, layout_of(array), survey, array.shape(), batch)
+  proof plan_counts_every_move(:backward, layout_of(array), survey, array.shape(), batch)
+  cheaper_plan(layout_of(array), survey)
+}
+
+// Moves the batch's items into the array.
+internal fn sweep<T: Owned>(edit array: GapArray<T>, plan: Plan, take batch: List<Edit<T>>) {
   require not batch.is_empty()
   require array.moved <= most_moved, plan.peak_growth <= most_added
   proved require plan.peak_growth == peak_growth_of(plan.direction, batch)
   proved require is_in_order(batch, array.size())
   claim identical(array.items(), last_to_first((old array).items(), old batch))
-  claim result == array.moved - old array.moved and result <= 3 * old array.size() + array.size()
+  claim array.moved - old array.moved <= 3 * old array.size() + array.size()
   claim array.shape() == (old array).shape().after_sweep(plan.direction, old batch)
 
-  moved_before = array.moved
   array.make_room(plan.peak_growth)
   match plan.direction {
     :forward => sweep_forward(edit array, batch)
@@ -37,7 +50,6 @@ internal fn sweep<T: Owned>(edit array: GapArray<T>, plan: Plan, take batch: Lis
   }
 
   array.release_room()
-  array.moved - moved_before
 }
 
 fn sweep_forward<T: Owned>(edit array: GapArray<T>, take batch: List<Edit<T>>) {
