@@ -100,7 +100,7 @@ fn take_reverse<T: Owned>(edit array: GapArray<T>, batch: [Edit<T>]) -> List<Edi
     invariant identical(last_to_first(array.items(), batch), last_to_first(original, batch))
     invariant shift == growth_of(batch[..done]) and -reached <= shift <= added_by(batch[..done])
     invariant is_in_order(reverse_batch, reached + shift) and added_by(reverse_batch) <= reached
-    invariant every undoing in reverse_batch { undoing.is_change() }
+    invariant every earlier in reverse_batch { earlier.is_change() }
     invariant reverse_batch.is_empty() != has_change(batch[..done])
     invariant identical(
       last_to_first(last_to_first(original, batch[..done]), reverse_batch),
@@ -112,10 +112,10 @@ fn take_reverse<T: Owned>(edit array: GapArray<T>, batch: [Edit<T>]) -> List<Edi
     (start, end, added) = change.extent()
     if adds_or_removes((start, end, added)) {
       spec untaken = array.items()
-      removed = array.take_out(start, end)
+      undoing = take_reverse_edit(edit array, start, end, added, shift)
       proof ignores_removed(untaken, array.items(), batch, done)
-      prove identical(removed, original[start..end])
-      reverse_batch.push(:replace(start + shift, start + shift + added, removed))
+      prove identical(undoing.items(), original[start..end])
+      reverse_batch.push(undoing)
     }
 
     shift += added - (end - start)
@@ -127,7 +127,8 @@ fn take_reverse<T: Owned>(edit array: GapArray<T>, batch: [Edit<T>]) -> List<Edi
   reverse_batch
 }
 
-// The same, for a single edit that's about to put `added` items in place of a range.
+// The same, for a single edit that's about to put `added` items in place of a range. That edit has
+// no batch to pass to `take_reverse`, and making one would slow down each keystroke.
 pub fn take_reverse_of_one<T: Owned>(
   edit array: GapArray<T>,
   start: Size,
@@ -146,7 +147,19 @@ pub fn take_reverse_of_one<T: Owned>(
   }
 
   if not adds_or_removes((start, end, added)) { return [] }
-  [:replace(start, start + added, array.take_out(start, end))]
+  [take_reverse_edit(edit array, start, end, added, shift: 0)]
+}
+
+// Takes out the range that `added` items are about to replace, and returns the edit that would put
+// it back. The edits to its left will have pushed it along by `shift`.
+inline fn take_reverse_edit<T: Owned>(
+  edit array: GapArray<T>,
+  start: Size,
+  end: Size,
+  added: Size,
+  shift: Int,
+) -> Edit<T> {
+  :replace(start + shift, start + shift + added, array.take_out(start, end))
 }
 
 fn adds_or_removes(extent: (Int, Int, Size)) -> Bool {
