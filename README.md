@@ -141,7 +141,7 @@ lines.undo()  // a, b, c
 
 Reads can't move the gap, since the compiler gives them no way to change the buffer.
 
-A claim of your own can rely on these proofs, with any constructor. If your project is a program, `main` or something that it calls has to make a buffer of that item type. If only a test makes one, your proof gets stuck on the claims in blanks.stet.
+A claim of your own can rely on these proofs, with any constructor. If your project is a program, `main` or something that it calls has to make a buffer of that item type. If only a test makes one, your proof gets stuck on the claims in handlers.stet.
 
 **Checked at run time:** that indexes and counts are in range, wherever the compiler keeps a guard. A batch checks that its counts will fit before it changes anything.
 

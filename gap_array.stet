@@ -1,6 +1,6 @@
 // The array and its gap. A position counts only items, and a slot is an index into the array.
 
-import ./blanks { Blanks }
+import ./handlers { Handler }
 import ./shapes { Shape }
 import ./shifting { swap_items }
 import ./sizing
@@ -13,7 +13,7 @@ pub type GapArray<T: Owned> {
   slots: List<T>,
   pub readonly gap_start: Size,
   gap_end: Size,
-  blanks: Blanks<T>,
+  handler: Handler<T>,
   pub readonly moved: Int = 0,
 } where gap_start < gap_end <= slots.size
   claim @moved >= 0
@@ -25,21 +25,21 @@ pub spec fn GapArray.shape(self) -> Shape {
   Shape { size: @items().size, gap_position: @gap_start, capacity: @slots.size, moved: @moved }
 }
 
-pub spec fn GapArray.can_copy(self) -> Bool { @blanks.can_copy() }
+pub spec fn GapArray.can_copy(self) -> Bool { @handler.can_copy() }
 
 // Puts a gap after the items.
-pub fn GapArray.new(take items: List<T>, gap_size: Size, take blanks: Blanks<T>) -> GapArray<T> {
+pub fn GapArray.new(take items: List<T>, gap_size: Size, take handler: Handler<T>) -> GapArray<T> {
   require gap_size > 0
   claim identical(result.items(), old items)
   claim result.gap_start == old items.size and result.gap_size() == gap_size and result.moved == 0
-  claim result.can_copy() == (old blanks).can_copy()
+  claim result.can_copy() == (old handler).can_copy()
 
   // The list may have room for far more than the gap. Shrinking it can take a copy, which is
   // smaller without the blanks.
   items.shrink_to_fit()
   gap_start = items.size
-  blanks.extend(edit items, gap_size)
-  GapArray { gap_start, gap_end: items.size, slots: items, blanks }
+  handler.add_blanks(edit items, gap_size)
+  GapArray { gap_start, gap_end: items.size, slots: items, handler }
 }
 
 pub fn GapArray.capacity(self) -> Size { @slots.size }
@@ -116,15 +116,15 @@ pub inline fn GapArray.remove(edit self, start: Size, end: Size, discard: fn(tak
 
   @move_gap(@gap_start.clamp(start, end))
   new_gap_end = end + @gap_size()
-  if @blanks.are_needed() {
+  if @handler.needs_blanks() {
     if end - start <= short_range {
       for at in start..end {
         slot = if at < @gap_start { at } else { at + @gap_size() }
-        discard(replace(edit @slots[slot], @blanks.one()))
+        discard(replace(edit @slots[slot], @handler.blank()))
       }
     } else {
-      @blanks.overwrite(edit @slots[start..@gap_start])
-      @blanks.overwrite(edit @slots[@gap_end..new_gap_end])
+      @handler.wipe(edit @slots[start..@gap_start])
+      @handler.wipe(edit @slots[@gap_end..new_gap_end])
     }
   }
 
@@ -138,7 +138,7 @@ pub fn GapArray.take_out(edit self, start: Size, end: Size) -> List<T> {
   claim identical(result, (old self).items()[start..end]) and @is_same_outside(old self, start, end)
 
   var taken = List<T>()
-  @blanks.extend(edit taken, end - start)
+  @handler.add_blanks(edit taken, end - start)
   split = @gap_start.clamp(start, end)
   gap_size = @gap_size()
   swap_items(edit taken[..split - start], edit @slots[start..split])
@@ -147,7 +147,7 @@ pub fn GapArray.take_out(edit self, start: Size, end: Size) -> List<T> {
 }
 
 // Returns none if the array has no way to copy its items.
-pub fn GapArray.copy_of(self, items: [T]) -> List<T>? { @blanks.duplicate(items) }
+pub fn GapArray.duplicate(self, items: [T]) -> List<T>? { @handler.duplicate(items) }
 
 // Nothing has changed but the items in the range.
 pub spec fn GapArray.is_same_outside(self, before: GapArray<T>, start: Int, end: Int) -> Bool {
@@ -213,8 +213,8 @@ fn GapArray.resize_gap(edit self, gap_size: Size) {
   if new_gap_end > @gap_end {
     // The new slots start as a second gap at the end, which is moved back to join the first.
     (added, after) = (new_gap_end - @gap_end, @slots.size - @gap_end)
-    @blanks.extend(edit @slots, added)
-    @blanks.shift(edit @slots[@gap_end..], added, after, 0)
+    @handler.add_blanks(edit @slots, added)
+    @handler.shift(edit @slots[@gap_end..], added, after, 0)
     @gap_end = new_gap_end
   } else {
     old_gap_end = replace(edit @gap_end, new_gap_end)
@@ -229,7 +229,7 @@ inline fn GapArray.move_gap(edit self, to: Size) {
   claim @gap_start == to and @moved == old @moved + (to - old @gap_start).abs()
 
   gap_size = @gap_size()
-  @blanks.shift(edit @slots, gap_size, @gap_start, to)
+  @handler.shift(edit @slots, gap_size, @gap_start, to)
   @moved += (to - @gap_start).abs()
   (@gap_start, @gap_end) = (to, to + gap_size)
 }

@@ -6,7 +6,7 @@
 
 pub module
 
-import ./blanks { Blanks }
+import ./handlers { Handler }
 import ./edits {
   added_by, check_range, has_change, is_allowed, last_to_first, listed_by, no_change_keeps_items,
   order_of,
@@ -61,7 +61,7 @@ pub inline fn GapBuffer.new<T: Owned + Copy + Equal>(
 ) -> GapBuffer<T> {
   claim result.is_new(old items) and result.can_copy()
 
-  with_blanks(items, Blanks.copies_of(blank))
+  with_handler(items, Handler.copies_of(blank))
 }
 
 // Like `new`, and faster, for items that own no memory, such as numbers, Chars and small records of
@@ -69,7 +69,7 @@ pub inline fn GapBuffer.new<T: Owned + Copy + Equal>(
 pub inline fn GapBuffer.new_plain<T: Plain + Equal>(take items: List<T>, blank: T) -> GapBuffer<T> {
   claim result.is_new(old items) and result.can_copy()
 
-  with_blanks(items, Blanks.plain(blank))
+  with_handler(items, Handler.plain(blank))
 }
 
 // Like `new`, for items that can't be copied or compared. It calls `make_blank` for each empty
@@ -77,15 +77,15 @@ pub inline fn GapBuffer.new_plain<T: Plain + Equal>(take items: List<T>, blank: 
 pub inline fn GapBuffer.new_by(take items: List<T>, take make_blank: fn() -> T) -> GapBuffer<T> {
   claim result.is_new(old items) and not result.can_copy()
 
-  with_blanks(items, Blanks.by_calling(make_blank))
+  with_handler(items, Handler.by_calling(make_blank))
 }
 
 // This and the constructors are inline so that the compiler can see when a buffer has no history.
-inline fn with_blanks<T: Owned>(take items: List<T>, take blanks: Blanks<T>) -> GapBuffer<T> {
-  claim result.is_new(old items) and result.can_copy() == (old blanks).can_copy()
+inline fn with_handler<T: Owned>(take items: List<T>, take handler: Handler<T>) -> GapBuffer<T> {
+  claim result.is_new(old items) and result.can_copy() == (old handler).can_copy()
 
   gap_size = sizing.fresh_gap(items.size)
-  GapBuffer { array: GapArray.new(items, gap_size, blanks) }
+  GapBuffer { array: GapArray.new(items, gap_size, handler) }
 }
 
 spec fn GapBuffer.is_new(self, items: [T]) -> Bool {
@@ -178,7 +178,7 @@ pub inline fn GapBuffer.insert(edit self, at: Int, take item: T) -> ignorable In
   }
 
   check_range(at, at, @size())
-  if edit @history is some(history) { history.record_edit(edit @array, at, at, 1) }
+  if edit @history is some(history) { history.take_out_and_record(edit @array, at, at, 1) }
   @array.insert(at, item)
 }
 
@@ -228,7 +228,10 @@ pub inline fn GapBuffer.replace(
   }
 
   check_range(start, end, @size())
-  if edit @history is some(history) { history.record_edit(edit @array, start, end, items.size) }
+  if edit @history is some(history) {
+    history.take_out_and_record(edit @array, start, end, items.size)
+  }
+
   @array.replace(start, end, items)
 }
 

@@ -115,8 +115,9 @@ pub fn History.record(edit self, take reverse_batch: List<Edit<T>>) {
   forget_extra_steps(edit @undos, edit @redos, @limit)
 }
 
-// Records a single edit that's about to put `added` items in place of a range.
-pub fn History.record_edit(
+// Records a single edit that's about to put `added` items in place of a range. That takes the
+// range's items out of the array, and leaves blanks for the edit to remove.
+pub fn History.take_out_and_record(
   edit self,
   edit array: GapArray<T>,
   start: Size,
@@ -157,7 +158,7 @@ pub fn History.record_cut(edit self, array: GapArray<T>, start: Size, items: [T]
   }
 
   if items.is_empty() { return }
-  if array.copy_of(items) is some(copies) {
+  if array.duplicate(items) is some(copies) {
     @record([:insert(start, copies)])
   } else {
     // No step could give back its list without them, and the rest of a group isn't a whole step.

@@ -1,4 +1,4 @@
-import ./blanks { Blanks }
+import ./handlers { Handler }
 
 fn text_of(array: GapArray<u8>) -> Text { (array.before_gap() + array.after_gap()).utf8_lossy() }
 
@@ -9,7 +9,7 @@ fn apply(edit array: GapArray<u8>, take batch: List<Edit<u8>>) -> List<Edit<u8>>
 }
 
 test "a batch's reverse puts back what it removed, and has that batch as its own reverse" {
-  var array = GapArray<u8>.new("abcdef", 16, Blanks<u8>.copies_of('_'))
+  var array = GapArray<u8>.new("abcdef", 16, Handler<u8>.copies_of('_'))
   gap = each(0..=6)
   expect apply(edit array, [:insert(gap, "")]) == [] and array.gap_start == gap
 

@@ -1,6 +1,6 @@
 // A claim can't edit anything, so `shifted` runs a Copier's `shift` on a copy, and returns that.
 
-part of blanks
+part of handlers
 
 fn duplicated<T: Owned>(duplicate: fn([T]) -> List<T>, slots: [T]) -> List<T> { duplicate(slots) }
 
@@ -29,9 +29,12 @@ fn no_shift<T: Any>(edit _slots: [T], _gap: Size, _from: Size, _to: Size) {}
 fn no_items<T: Any + Owned>(_slots: [T]) -> List<T> { [] }
 
 // A function that a program never calls is proved for Int, and proofs can't read a stored function
-// that only unused code makes. So this uses each kind of Blanks for Int, at build time.
-const sample_blanks =
-  (Blanks<Int>.copies_of(1).one(), Blanks<Int>.plain(2).one(), Blanks<Int>.by_calling(three).one())
+// that only unused code makes. So this uses each kind of Handler for Int, at build time.
+const sample_blanks = (
+  Handler<Int>.copies_of(1).blank(),
+  Handler<Int>.plain(2).blank(),
+  Handler<Int>.by_calling(three).blank(),
+)
 
 fn three() -> Int { 3 }
 

@@ -1,12 +1,14 @@
-// Every slot of an array has to hold a value, so the gap is filled with blank ones.
+// How an array handles its items, which depends on the buffer's constructor. A Handler makes the
+// blanks that fill the gap, since every slot has to hold a value. It also moves items across the
+// gap, and copies a cut's items if it can.
 
-part proofs/blanks
+part proofs/handlers
 
 import ./shifting { copy_across, is_shifted, swap_across, swap_across_shared }
 
 // Copying is done by stored functions, so that only the constructor has to know that T can be
 // copied. Other items can't be handled that way, since a stored function can't run their cleanups.
-pub type Blanks<T: Owned> = copied(Copier<T>) | made_by(fn() -> T)
+pub type Handler<T: Owned> = copied(Copier<T>) | made_by(fn() -> T)
 
 // `reset` handles a whole run of slots, which can be as fast as filling memory.
 pub type Copier<T: Owned> {
@@ -32,9 +34,9 @@ pub type Copier<T: Owned> {
   }
 
 // A stored function can hold the blank, so these items needn't stay on one thread.
-pub fn Blanks.copies_of<T: Owned + Copy + Equal>(blank: T) -> Blanks<T> {
+pub fn Handler.copies_of<T: Owned + Copy + Equal>(blank: T) -> Handler<T> {
   :copied(Copier {
-    make: copy_of(_, blank),
+    make: copy_blank(_, blank),
     reset: reset_to_copies(_, blank),
     shift: swap_across_shared,
     is_plain: false,
@@ -42,9 +44,9 @@ pub fn Blanks.copies_of<T: Owned + Copy + Equal>(blank: T) -> Blanks<T> {
   })
 }
 
-pub fn Blanks.plain<T: Plain + Equal>(blank: T) -> Blanks<T> {
+pub fn Handler.plain<T: Plain + Equal>(blank: T) -> Handler<T> {
   :copied(Copier {
-    make: copy_of(_, blank),
+    make: copy_blank(_, blank),
     reset: reset_to_copies(_, blank),
     shift: copy_across,
     is_plain: true,
@@ -52,25 +54,27 @@ pub fn Blanks.plain<T: Plain + Equal>(blank: T) -> Blanks<T> {
   })
 }
 
-pub fn Blanks.by_calling(take make_blank: fn() -> T) -> Blanks<T> {
+pub fn Handler.by_calling(take make_blank: fn() -> T) -> Handler<T> {
   _ = stand_ins<T>()  // Without this, an importer's claims about these items can't be proved.
   :made_by(make_blank)
 }
 
 // Whether removed items have to give way to blanks. Plain ones own nothing, so they can stay.
-pub inline fn Blanks.are_needed(self) -> Bool { not (self is :copied(copier) and copier.is_plain) }
+pub inline fn Handler.needs_blanks(self) -> Bool {
+  not (self is :copied(copier) and copier.is_plain)
+}
 
-pub inline fn Blanks.one(self) -> T {
+pub inline fn Handler.blank(self) -> T {
   match self {
     :copied(copier) => copier.make(())
     :made_by(make_blank) => make_blank()
   }
 }
 
-pub spec fn Blanks.can_copy(self) -> Bool { self is :copied(_) }
+pub spec fn Handler.can_copy(self) -> Bool { self is :copied(_) }
 
 // Copies the items, if the constructor knew how to.
-pub fn Blanks.duplicate(self, items: [T]) -> List<T>? {
+pub fn Handler.duplicate(self, items: [T]) -> List<T>? {
   claim (result is not none) == @can_copy()
   claim if result is some(copies) { identical(copies, items) }
 
@@ -81,16 +85,16 @@ pub fn Blanks.duplicate(self, items: [T]) -> List<T>? {
 }
 
 // Adds `count` blanks to the end of the slots, and asks for no more memory than those need.
-pub fn Blanks.extend(self, edit slots: List<T>, count: Size) {
+pub fn Handler.add_blanks(self, edit slots: List<T>, count: Size) {
   claim slots.size == old slots.size + count
   claim identical(slots[..old slots.size], old slots)
 
   slots.reserve_exact(count)
-  for _ in 0..count { slots.push(@one()) }
+  for _ in 0..count { slots.push(@blank()) }
 }
 
 // Drops what the slots hold, so that a deleted item doesn't keep its memory or its resources.
-pub fn Blanks.overwrite(self, edit slots: [T]) {
+pub fn Handler.wipe(self, edit slots: [T]) {
   match self {
     :copied(copier) => copier.reset(edit slots)
     :made_by(make_blank) => for edit slot in slots { slot = make_blank() }
@@ -98,7 +102,7 @@ pub fn Blanks.overwrite(self, edit slots: [T]) {
 }
 
 // Moves a gap of `gap` blanks from the slot `from` to the slot `to`.
-pub inline fn Blanks.shift(self, edit slots: [T], gap: Size, from: Size, to: Size) {
+pub inline fn Handler.shift(self, edit slots: [T], gap: Size, from: Size, to: Size) {
   require gap > 0, from + gap <= slots.size, to + gap <= slots.size
   claim is_shifted(slots, old slots, gap, from, to)
 
@@ -117,7 +121,7 @@ pub inline fn Blanks.shift(self, edit slots: [T], gap: Size, from: Size, to: Siz
   }
 }
 
-fn copy_of<T: Owned + Copy>(_: (), blank: T) -> T { blank }
+fn copy_blank<T: Owned + Copy>(_: (), blank: T) -> T { blank }
 
 fn copy_all<T: Owned + Copy>(slots: [T]) -> List<T> { slots.list() }
 
