@@ -15,8 +15,8 @@ pub type Limit = Int where it > 0
 // What the open groups have made so far. It's `unchanged` while none is open.
 type Group =
   | unchanged
-  | step     // Their first change began the latest step, and the others join it.
-  | no_step  // A cut in them can't be undone, so none of their changes can be.
+  | has_step       // Their first change began the latest step, and the others join it.
+  | makes_no_step  // A cut in them can't be undone, so none of their changes can be.
 
 // Each step is kept as what would take it, and the one that's nearest the present is last.
 pub type History<T: Owned> {
@@ -28,8 +28,8 @@ pub type History<T: Owned> {
 }
   claim @undos.size() + @redos.size() <= @limit
   claim if @group != :unchanged { @open_groups > 0 and @redos.size() == 0 }
-  claim if @group == :step { @undos.size() > 0 }
-  claim if @group == :no_step { @undos.size() == 0 }
+  claim if @group == :has_step { @undos.size() > 0 }
+  claim if @group == :makes_no_step { @undos.size() == 0 }
 
 // Every step can be taken in its turn, starting from a list of `size` items.
 pub spec fn History.fits(self, size: Int) -> Bool {
@@ -44,8 +44,8 @@ pub spec fn History.timeline(self, present: [T]) -> Timeline<T> {
     future: lists_along(present, @redos.items()),
     limit: @limit,
     open_groups: @open_groups,
-    has_open_step: @group == :step,
-    is_group_unrecorded: @group == :no_step,
+    group_has_step: @group == :has_step,
+    group_makes_no_step: @group == :makes_no_step,
   }
 }
 
@@ -81,8 +81,8 @@ pub fn History.close_group(edit self) {
 
 fn History.close_all_groups(edit self) { (@open_groups, @group) = (0, :unchanged) }
 
-// Records a change, given the batch that would take it back. In a group that's no step, this just
-// drops the batch, and so the items that the change removes.
+// Records a change, given the batch that would take it back. In a group that makes no step, this
+// just drops the batch, and so the items that the change removes.
 pub fn History.record(edit self, take reverse_batch: List<Edit<T>>) {
   claim every size: Int {
     if batch_fits(old reverse_batch, size)
@@ -102,8 +102,8 @@ pub fn History.record(edit self, take reverse_batch: List<Edit<T>>) {
     }
   }
 
-  if reverse_batch.is_empty() or @group == :no_step { return }
-  if @group == :step {
+  if reverse_batch.is_empty() or @group == :makes_no_step { return }
+  if @group == :has_step {
     edit step = @undos.newest() else panic("an open step was forgotten")
     step.push(reverse_batch)
     return
@@ -111,7 +111,7 @@ pub fn History.record(edit self, take reverse_batch: List<Edit<T>>) {
 
   @redos = Stack.new()
   @undos.push([reverse_batch])
-  if @open_groups > 0 { @group = :step }
+  if @open_groups > 0 { @group = :has_step }
   forget_extra_steps(edit @undos, edit @redos, @limit)
 }
 
@@ -163,7 +163,7 @@ pub fn History.record_cut(edit self, array: GapArray<T>, start: Size, items: [T]
   } else {
     // No step could give back its list without them, and the rest of a group isn't a whole step.
     self = History { limit: @limit, open_groups: @open_groups }
-    if @open_groups > 0 { @group = :no_step }
+    if @open_groups > 0 { @group = :makes_no_step }
   }
 }
 

@@ -1,10 +1,12 @@
-// Proves that the package's calls end, and don't panic.
-//
-// That depends on a caller's `make_blank` and on its items' cleanups, so it isn't claimed of the
-// generic functions. It's claimed here of buffers of Ints, which all three constructors can make.
+// Proves what can't be claimed on the package's own functions, for buffers of Ints, which all three
+// constructors can make. The first half is about hangs and panics. The second is about what several
+// calls do together: undo and redo, cuts, groups and changes in place.
 
 import ./edits { Edit, added_by, has_change }
 import ./gap_buffer { GapBuffer }
+
+// The first half: every call ends, and doesn't panic. That depends on a caller's `make_blank` and
+// on its items' cleanups, so it isn't claimed of the generic functions.
 
 // Beyond these limits, a count could overflow. They aren't taken from sweeping.stet, so that
 // lowering one there fails the proof.
@@ -99,6 +101,8 @@ pub fn open_undo_and_redo(edit buffer: GapBuffer<Int>) {
   buffer.redo()
 }
 
+// The second half: what several calls do together.
+
 // Whatever the history held, a batch can be undone and redone. This says so without timelines.stet,
 // so a slip there can't change what it means.
 pub fn undo_and_redo(
@@ -170,9 +174,9 @@ pub fn group_undo_and_redo(
     invariant has_differed or buffer.items() == before
 
     // The group has a step that leads back to its start, or hasn't begun one, or never will.
-    invariant if buffer.timeline().has_open_step {
+    invariant if buffer.timeline().group_has_step {
       buffer.timeline().past.last() is some(list) and list == before
-    } else if buffer.timeline().is_group_unrecorded {
+    } else if buffer.timeline().group_makes_no_step {
       not buffer.can_copy()
     } else {
       not has_differed

@@ -10,8 +10,8 @@ pub spec data Timeline<T: Owned> {
   future: List<List<T>>,
   limit: Int,
   open_groups: Int,
-  has_open_step: Bool,        // The open groups have begun a step.
-  is_group_unrecorded: Bool,  // They've made a cut that can't be undone.
+  group_has_step: Bool,       // The open groups have begun a step.
+  group_makes_no_step: Bool,  // They've made a cut that can't be undone.
 }
 
 // With a limit of 0, there's only the present.
@@ -22,21 +22,21 @@ pub spec fn without_history<T: Owned>(present: [T]) -> Timeline<T> {
     future: [],
     limit: 0,
     open_groups: 0,
-    has_open_step: false,
-    is_group_unrecorded: false,
+    group_has_step: false,
+    group_makes_no_step: false,
   }
 }
 
 // An edit or a batch has left this list. It's only a step if it added or removed an item.
 pub spec fn Timeline.after_edit(self, present: [T], is_change: Bool) -> Timeline<T> {
   if not is_change { return self }
-  if @is_group_unrecorded { return Timeline { ..self, present } }
+  if @group_makes_no_step { return Timeline { ..self, present } }
   Timeline {
     ..self,
-    past: if @has_open_step { @past } else { nearest(@past + [@present], @limit) },
+    past: if @group_has_step { @past } else { nearest(@past + [@present], @limit) },
     present,
     future: [],
-    has_open_step: @open_groups > 0,
+    group_has_step: @open_groups > 0,
   }
 }
 
@@ -49,8 +49,8 @@ pub spec fn Timeline.after_cut(self, present: [T], is_change: Bool, can_copy: Bo
     past: [],
     present,
     future: [],
-    has_open_step: false,
-    is_group_unrecorded: @open_groups > 0,
+    group_has_step: false,
+    group_makes_no_step: @open_groups > 0,
   }
 }
 
@@ -84,7 +84,7 @@ pub spec fn Timeline.after_close_group(self) -> Timeline<T> {
 }
 
 spec fn Timeline.with_groups_closed(self) -> Timeline<T> {
-  Timeline { ..self, open_groups: 0, has_open_step: false, is_group_unrecorded: false }
+  Timeline { ..self, open_groups: 0, group_has_step: false, group_makes_no_step: false }
 }
 
 // The `count` lists that are nearest the present, or all of them if there are fewer.

@@ -31,7 +31,7 @@ fn check_cuts(take buffer: GapBuffer<u8>, items: [u8], limit: Int, oldest: [u8])
   if buffer.list() != oldest { panic("undoing went wrong") }
 }
 
-// If the buffer can't copy, a group of cuts and pastes is no step, however long it is.
+// If the buffer can't copy, a group of cuts and pastes makes no step, however long it is.
 fn check_grouped_cuts(take buffer: GapBuffer<u8>, items: [u8]) {
   buffer.set_history_limit(Int.max_value())
   buffer.open_group()

@@ -146,7 +146,7 @@ test "a cut from a buffer that can't copy forgets every step, and its group's, b
   expect counts(buffer) == (2, 0)
 }
 
-test "after a group that's no step, changes are steps again, whatever closed it" {
+test "after a group that makes no step, changes are steps again, whatever closed it" {
   var buffer = line_of(:new_by, "abc", limit: 100)
   buffer.open_group()
   _ = buffer.cut(0, 1)

@@ -14,8 +14,8 @@ pub data PlainHistory<T> {
   steps: List<Step> = [],  // From the oldest to the newest. The first `done` can be undone.
   done: Int = 0,
   open_groups: Int = 0,
-  has_group_changed: Bool = false,
-  has_group_lost_items: Bool = false,  // A cut in the group took items that can't be copied.
+  group_has_step: Bool = false,
+  group_makes_no_step: Bool = false,  // A cut in the group took items that can't be copied.
 }
 
 pub data Step { before: List<Int>, after: List<Int>, batches: List<Batch> }
@@ -47,13 +47,13 @@ pub fn PlainHistory.apply<T: Owned + Copy>(edit self, changes: [Change<T>]) -> S
   before = copy @ids.items
   sweep = @ids.apply(batch)
   batch.retain(change => change.start < change.end or not change.items.is_empty())
-  if batch.is_empty() or @limit == 0 or @has_group_lost_items { return sweep }
+  if batch.is_empty() or @limit == 0 or @group_makes_no_step { return sweep }
 
-  if not @has_group_changed {
+  if not @group_has_step {
     @steps.truncate(@done)
     @steps.push(Step { before, after: [], batches: [] })
     @done += 1
-    @has_group_changed = @open_groups > 0
+    @group_has_step = @open_groups > 0
   }
 
   edit step = @steps[@done - 1]
@@ -75,7 +75,7 @@ pub fn PlainHistory.cut<T: Owned + Copy>(
   moved = @apply([Change { start, end, items: [] }]).moved
   if start < end and not can_copy {
     (@steps, @done) = ([], 0)
-    @has_group_lost_items = @open_groups > 0
+    @group_makes_no_step = @open_groups > 0
   }
 
   Cut { items: before[start..end], moved }
@@ -111,7 +111,7 @@ pub fn PlainHistory.open_group(edit self) { @open_groups += 1 }
 pub fn PlainHistory.close_group(edit self) {
   if @open_groups == 0 { return }
   @open_groups -= 1
-  if @open_groups == 0 { (@has_group_changed, @has_group_lost_items) = (false, false) }
+  if @open_groups == 0 { (@group_has_step, @group_makes_no_step) = (false, false) }
 }
 
 fn PlainHistory.close_groups(edit self) {
