@@ -22,7 +22,6 @@ fn add_title(edit lines: GapBuffer<Text>) {
   lines.insert(0, "title")
 }
 
-// These two are examples in README.md.
 fn move_a_word() {
   var line = GapBuffer<u8>.new_plain("hello world", blank: 0)
   cut = line.cut(0, 6)

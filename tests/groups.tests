@@ -168,7 +168,7 @@ fn texts_of(lines: GapBuffer<GapBuffer<u8>>) -> List<Text> {
   lines.list().map(line => line.list().utf8_lossy())
 }
 
-// This is the example in README.md.
+// README.md recommends this.
 test "items that can be copied but not compared can be moved by a copy and a delete, and undone" {
   var lines = GapBuffer.new_by(["a", "b", "c"].map(text => line_of(:new_plain, text)), empty_line)
   lines.set_history_limit(100)
