@@ -68,19 +68,19 @@ pub fn GapArray.into_list(take self) -> List<T> {
   slots
 }
 
-// These three make a single edit, and return how many items that moved. `insert` and `delete` give
-// what `replace` would, and are faster for having no list of new items.
+// Each of these three makes a single edit, and returns how many items that moved. `insert` and
+// `delete` give what `replace` would. They're here for speed, since they need no list of new items.
 pub inline fn GapArray.replace(edit self, start: Size, end: Size, take items: List<T>) -> Int {
   count = items.size
-  @splice(start, end, count, items, (edit array, take new) => array.put_before_gap(new))
+  @splice(start, end, count, items, (edit array, take added) => array.put_before_gap(added))
 }
 
 pub inline fn GapArray.insert(edit self, at: Size, take item: T) -> Int {
-  @splice(at, at, 1, item, (edit array, take new) => array.put_one_before_gap(new))
+  @splice(at, at, 1, item, (edit array, take added) => array.put_one_before_gap(added))
 }
 
 pub inline fn GapArray.delete(edit self, start: Size, end: Size) -> Int {
-  @splice(start, end, 0, (), (edit _array, take _new) => {})
+  @splice(start, end, 0, (), (edit _array, take _added) => {})
 }
 
 // The steps of a single edit. `put` fills `count` slots with what's `added`.
@@ -94,7 +94,8 @@ inline fn GapArray.splice<T: Owned, Added>(
 ) -> Int {
   require start <= end <= @size()
 
-  // An edit that lengthens the list can't leave the array too large, and no other can outgrow it.
+  // Only an edit that lengthens the list can outgrow the array, and that kind can't leave it too
+  // large. So an insert skips `release_room`, and a delete skips `make_room`.
   growth = count - (end - start)
   moved_before = @moved
   if growth > 0 { @make_room(growth) }
