@@ -27,7 +27,12 @@ internal inline fn plan_sweep<T: Owned>(
   batch: [Edit<T>],
 ) -> Plan {
   proved require survey.describes(batch) and is_in_order(batch, array.size())
+  spec forward = array.shape().after_sweep(:forward, batch)
+  spec backward = array.shape().after_sweep(:backward, batch)
+  claim (result.direction == :forward) == (forward.moved <= backward.moved)
+  claim result.peak_growth == peak_growth_of(result.direction, batch)
 
+  // Each plan's cost is just what its sweep would move, so the cheaper plan moves fewer items.
   proof plan_counts_every_move(:forward, layout_of(array), survey, array.shape(), batch)
   proof plan_counts_every_move(:backward, layout_of(array), survey, array.shape(), batch)
   cheaper_plan(layout_of(array), survey)
