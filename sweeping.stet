@@ -32,8 +32,10 @@ internal inline fn plan_sweep<T: Owned>(
   claim (result.direction == :forward) == (forward.moved <= backward.moved)
   claim result.peak_growth == peak_growth_of(result.direction, batch)
 
-  // Each plan's cost is just what its sweep would move, so the cheaper plan moves fewer items.
+  // The forward plan's cost is just what its sweep would move.
   proof plan_counts_every_move(:forward, layout_of(array), survey, array.shape(), batch)
+
+  // So is the backward plan's, and so the cheaper plan is the one that moves fewer items.
   proof plan_counts_every_move(:backward, layout_of(array), survey, array.shape(), batch)
   cheaper_plan(layout_of(array), survey)
 }
